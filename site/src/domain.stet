@@ -1,0 +1,92 @@
+// Turns what was typed into the one name that its row goes by.
+import unicode
+
+// These limits are the Domain Name System's.
+const max_name_length = 253
+const max_label_length = 63
+
+// A name as `parse` gives it: in small letters, with an ending, and with no leading www.
+pub type Domain = Text
+
+pub type Problem = blank | bad_character(Char) | stray_dot | stray_hyphen | too_long
+
+pub fn Problem.message(self) -> Text {
+  match self {
+    :blank => "Type a name first."
+    :bad_character(character) => "A domain name can’t have “{character}” in it."
+    :stray_dot => "A dot needs letters on both sides."
+    :stray_hyphen => "A hyphen needs letters on both sides."
+    :too_long => "That’s too long for a domain name."
+  }
+}
+
+pub type Reading = name(Domain) | refused(Problem)
+
+// A name that's typed with no ending gets `usual_ending`, such as "com".
+pub fn parse(typed: Str, usual_ending: Str) -> Reading {
+  bare = tidy(without_lead(typed.lower_ascii()))
+  if bare is "" | "www" { return :refused(:blank) }
+
+  name = if bare.has('.') { bare } else { "{bare}.{usual_ending}" }
+  if find_problem(name) is some(problem) { :refused(problem) } else { :name(name) }
+}
+
+pub proof fn capitals_share_a_row(one: Str, other: Str, usual_ending: Str) {
+  require one.lower_ascii() == other.lower_ascii()
+  claim parse(one, usual_ending) == parse(other, usual_ending)
+}
+
+pub proof fn www_shares_a_row(plain: Str, with_www: Str, usual_ending: Str) {
+  require with_www.lower_ascii() == "www.{plain.lower_ascii()}"
+  claim parse(with_www, usual_ending) == parse(plain, usual_ending)
+}
+
+// Everything after the first dot, as in "co.uk".
+pub fn ending(name: Str) -> Str { name.cut('.').1 else "" }
+
+// Drops whatever comes before the name itself. A www that runs into the name stays, since
+// wwwacme.com is a domain of its own.
+fn without_lead(text: Str) -> Str {
+  decreases text.size
+
+  if text.strip_prefix("www.") is some(rest) { return without_lead(rest) }
+  if text.strip_prefix("www .") is some(rest) { return without_lead(rest) }
+  if text.strip_prefix("www ") is some(rest) { return without_lead(rest) }
+  if text.strip_prefix("https://") is some(rest) { return without_lead(rest) }
+  if text.strip_prefix("http://") is some(rest) { return without_lead(rest) }
+  if text.strip_prefix(" ") is some(rest) { return without_lead(rest) }
+  text
+}
+
+// Drops a path, and the spaces and the full stop that a phone's keyboard slips in. It also gives
+// letters outside ASCII one form, whatever their case.
+fn tidy(text: Str) -> Text {
+  host = unicode.words(text.cut('/').0).join("")
+  folded = unicode.nfc(unicode.fold_simple(unicode.nfkc(host)))
+
+  // Closing up the spaces can bring another www to the front, as in "w w w . acme".
+  name = without_lead(folded)
+  name.strip_suffix(".") else name
+}
+
+fn find_problem(name: Str) -> Problem? {
+  for character in name.chars {
+    if not is_allowed(character) { return :bad_character(character) }
+  }
+
+  for label in name.split('.') {
+    if label.is_empty() { return :stray_dot }
+    if label.starts_with("-") or label.ends_with("-") { return :stray_hyphen }
+    if label.char_count() > max_label_length { return :too_long }
+  }
+
+  if name.char_count() > max_name_length { :too_long } else { none }
+}
+
+fn is_allowed(character: Char) -> Bool {
+  if unicode.is_default_ignorable(character) { return false }
+
+  character is '0'..='9' | '-' | '.'
+    or unicode.is_letter(character)
+    or unicode.mark_category(character) is not none
+}

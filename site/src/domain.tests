@@ -1,0 +1,50 @@
+test "the ways of writing one name all read as that name" {
+  typed = each(
+    "acme.com",
+    "ACME.Com",
+    "www.acme.com",
+    "WWW.Acme.com",
+    "www.www.acme.com",
+    "www acme",
+    "  acme  ",
+    "ac me",
+    "acme.com. ",
+    "https://www.acme.com/about",
+    "w w w . acme",
+    "www . acme",
+    "\twww.acme",
+    "ＡＣＭＥ",
+  )
+  expect parse(typed, "com") == :name("acme.com")
+}
+
+test "names that would be registered apart stay apart" {
+  typed = each("wwwacme.com", "ww.acme.com", "acme.www.com", "ac-me.com", "acme.co", "acmé.com")
+  expect parse(typed, "com") == :name(typed)
+}
+
+test "capitals outside ASCII share a row too" {
+  expect parse(each("CAFÉ", "café", "CAFE\u{301}"), "fr") == :name("café.fr")
+  expect parse("ΟΔΟΣ", "gr") == parse("οδος", "gr")
+}
+
+test "a name with no ending gets the site's" {
+  expect parse("akmee", ending("acme.co.uk")) == :name("akmee.co.uk")
+}
+
+test "what can't be a domain is refused, with the reason" {
+  expect parse(each("", "  ", "www", "www.", "https://", "."), "com") == :refused(:blank)
+  expect parse("salt&pepper", "com") == :refused(:bad_character('&'))
+  expect parse(each("acme..com", ".com"), "com") == :refused(:stray_dot)
+  expect parse(each("-acme", "acme-.com"), "com") == :refused(:stray_hyphen)
+  expect parse("a".repeat(63), "com") is :name(_)
+  expect parse("a".repeat(64), "com") == :refused(:too_long)
+  expect parse("a.".repeat(125) + "com", "com") is :name(_)
+  expect parse("a.".repeat(125) + "info", "com") == :refused(:too_long)
+}
+
+test "typing a row's own name finds that row" (picks: List<u8>) {
+  pieces = ["www", "WWW.", "w", ".", " ", "a", "É", "-", "/", "http://", "com"]
+  typed = picks.map(pick => pieces[pick % 11]).join("")
+  if parse(typed, "com") is :name(name) { expect parse(name, "com") == :name(name) }
+}
