@@ -1,0 +1,116 @@
+// The filled-in form: what each listener spelled, and what's known about each misspelling.
+import json { Json }
+import ./domain { Domain }
+
+type Money = Decimal(2)
+pub type Price = Money where 0 <= it <= 1_000_000, "Enter a price from 0 to 1,000,000."
+
+// A name that's `taken` is owned by someone else, so it can't also be ticked.
+pub type Mark = open | ticked | taken
+pub data Variant { price: Price? = none, mark: Mark = :open }
+
+pub type Survey {
+  // The company's own name. It always has a row, and is never a variant.
+  pub readonly site: Domain,
+  // The other rows, in the order that they were first heard.
+  pub readonly variants: Map<Domain, Variant>,
+  // What each listener spelled, oldest first. Every count is worked out from this.
+  pub readonly strokes: List<Domain>,
+}
+  claim not @variants.has(@site)
+  claim every stroke in @strokes { stroke == @site or @variants.has(stroke) }
+
+pub Survey is Json
+
+pub fn Survey.new(site: Domain) -> Survey { Survey { site, variants: Map(), strokes: [] } }
+
+pub fn Survey.count(self, name: Str) -> Size { @strokes.count(stroke => stroke == name) }
+
+pub fn Survey.is_marked(self, name: Str, mark: Mark) -> Bool {
+  @variants.get(name) is some(variant) and variant.mark == mark
+}
+
+// Counts one more listener, and starts a row if the spelling is new.
+pub fn Survey.add_stroke(edit self, name: Domain) {
+  claim @site == old @site and @strokes == old @strokes + [name]
+  claim every known, variant in old @variants { @variants.get(known) == variant }
+  claim every known, variant in @variants {
+    (old @variants).has(known) or (known == name and variant == Variant {})
+  }
+
+  if name != @site and not @variants.has(name) { @variants[name] = Variant {} }
+  @strokes.push(name)
+}
+
+// The stroke's row stays even if it's now empty, since it may carry a price or a tick.
+pub fn Survey.undo(edit self) -> Domain? {
+  claim result == (old @strokes).last()
+  claim @strokes == (old @strokes)[..max(old @strokes.size - 1, 0)]
+  claim @site == old @site and identical(@variants, old @variants)
+
+  @strokes.pop()
+}
+
+pub fn Survey.set_ticked(edit self, name: Str, is_ticked: Bool) {
+  claim differs_only_at(self, old self, name)
+  claim @is_marked(name, :taken) == old @is_marked(name, :taken)
+  claim @is_marked(name, :ticked)
+    == (is_ticked and @variants.has(name) and not @is_marked(name, :taken))
+  claim @variants.get(name)?.price == (old @variants).get(name)?.price
+
+  if edit @variants.get(name) is some(variant) and variant.mark != :taken {
+    variant.mark = if is_ticked { :ticked } else { :open }
+  }
+}
+
+// Records what the registrar says of a name. Marking it as taken removes its tick.
+pub fn Survey.set_terms(edit self, name: Str, price: Price?, is_taken: Bool) {
+  claim differs_only_at(self, old self, name)
+  claim @is_marked(name, :taken) == (is_taken and @variants.has(name))
+  claim @is_marked(name, :ticked) == (old @is_marked(name, :ticked) and not is_taken)
+  claim if @variants.get(name) is some(variant) { variant.price == price }
+
+  if edit @variants.get(name) is some(variant) {
+    variant.price = price
+    if is_taken { variant.mark = :taken } else if variant.mark == :taken { variant.mark = :open }
+  }
+}
+
+spec fn differs_only_at(after: Survey, before: Survey, name: Str) -> Bool {
+  after.site == before.site
+    and after.strokes == before.strokes
+    and after.variants.keys() == before.variants.keys()
+    and every other, variant in before.variants {
+      other == name or after.variants.get(other) == variant
+    }
+}
+
+pub proof fn every_listener_is_in_one_row(survey: Survey) {
+  spec rows = [survey.site] + survey.variants.keys()
+  claim every stroke in survey.strokes { rows.count(row => row == stroke) == 1 }
+  claim rows.sum(row => survey.count(row)) == survey.strokes.size
+
+  counts_add_up(rows, survey.strokes)
+}
+
+// This is an induction on the strokes. The last one adds 1 to just one row's count.
+proof fn counts_add_up(rows: [Domain], strokes: [Domain]) {
+  require every stroke in strokes { rows.count(row => row == stroke) == 1 }
+  claim rows.sum(row => strokes.count(stroke => stroke == row)) == strokes.size
+
+  if strokes.size > 0 {
+    counts_add_up(rows, strokes[..strokes.size - 1])
+    last_stroke_adds_to_its_rows(rows, strokes)
+  }
+}
+
+proof fn last_stroke_adds_to_its_rows(rows: [Domain], strokes: [Domain]) {
+  require strokes.size > 0
+
+  spec last = strokes.size - 1
+  claim rows.sum(row => strokes.count(stroke => stroke == row))
+    == rows.sum(row => strokes[..last].count(stroke => stroke == row))
+      + rows.count(row => row == strokes[last])
+
+  if rows.size > 0 { last_stroke_adds_to_its_rows(rows[..rows.size - 1], strokes) }
+}
