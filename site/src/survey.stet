@@ -2,7 +2,7 @@
 import json { Json }
 import ./domain { Domain }
 
-type Money = Decimal(2)
+pub type Money = Decimal(2)
 pub type Price = Money where 0 <= it <= 1_000_000, "Enter a price from 0 to 1,000,000."
 
 // A name that's `taken` is owned by someone else, so it can't also be ticked.

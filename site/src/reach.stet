@@ -1,0 +1,59 @@
+// The figures at the foot of the form: who would reach the site, and what that costs.
+import ./survey { Money, Survey, Variant }
+
+// The listeners, split by where their spelling would take them.
+pub data Reach { right: Size, caught: Size, lost: Size, elsewhere: Size }
+
+pub fn Reach.reached(self) -> Int { @right + @caught }
+pub fn Reach.listeners(self) -> Int { @right + @caught + @lost + @elsewhere }
+
+pub fn Reach.of(survey: Survey) -> Reach {
+  claim result.listeners() == survey.strokes.size
+  claim result.right == survey.strokes.count(name => name == survey.site)
+  claim result.reached() == survey.strokes.count(name => reaches_site(survey, name))
+  claim result.reached() <= survey.strokes.count(name => not survey.is_marked(name, :taken))
+
+  var right = 0, caught = 0, lost = 0, elsewhere = 0
+  for name in survey.strokes {
+    match survey.variants.get(name)?.mark {
+      none => right += 1
+      some(:ticked) => caught += 1
+      some(:open) => lost += 1
+      some(:taken) => elsewhere += 1
+    }
+  }
+
+  Reach { right, caught, lost, elsewhere }
+}
+
+spec fn reaches_site(survey: Survey, name: Str) -> Bool {
+  name == survey.site or survey.is_marked(name, :ticked)
+}
+
+pub proof fn a_taken_name_never_reaches_the_site(survey: Survey, name: Str) {
+  claim if survey.is_marked(name, :taken) { not reaches_site(survey, name) }
+}
+
+// The ticked names. `total` leaves out the `unpriced` ones, so the page has to mention those.
+pub data Bill { names: Size, unpriced: Size, total: Money }
+
+pub fn Bill.of(survey: Survey) -> Bill {
+  ticked = survey.variants.values().filter(variant => variant.mark == :ticked)
+  Bill {
+    names: ticked.size,
+    unpriced: ticked.count(variant => variant.price is none),
+    total: ticked.sum(variant => variant.price else 0),
+  }
+}
+
+// Rounds to the nearest percent, but keeps 0 for nobody and 100 for everybody.
+pub fn percent(part: Int, whole: Int) -> Int {
+  require 0 <= part <= whole
+  claim 0 <= result <= 100
+  claim (result == 0) == (part == 0)
+  claim (result == 100) == (part == whole and whole > 0)
+
+  if part == 0 { return 0 }
+  if part == whole { return 100 }
+  ((part * 200 + whole) / (whole * 2)).clamp(1, 99)
+}

@@ -1,0 +1,16 @@
+import ./helpers { tallied }
+
+test "listeners are split by their row's mark, and only ticked names are billed" {
+  var survey = tallied([("acme.com", 1), ("a.com", 2), ("b.com", 4), ("c.com", 8), ("d.com", 16)])
+  for name in ["a.com", "b.com", "c.com"] { survey.set_ticked(name, true) }
+  survey.set_terms("a.com", 10.25, false)
+  survey.set_terms("c.com", 500, true)
+  survey.set_terms("d.com", 30, false)
+  expect Reach.of(survey) == Reach { right: 1, caught: 6, lost: 16, elsewhere: 8 }
+  expect Bill.of(survey) == Bill { names: 2, unpriced: 1, total: 10.25 }
+}
+
+test "a share is rounded, but never to nobody or everybody" {
+  expect [percent(0, 0), percent(1, 3), percent(2, 3), percent(1, 8)] == [0, 33, 67, 13]
+  expect [percent(1, 1000), percent(999, 1000), percent(7, 7)] == [1, 99, 100]
+}
