@@ -1,0 +1,33 @@
+.paper {
+  display: flex;
+  flex-direction: column;
+  max-width: 36rem;
+  min-height: 100dvh;
+  margin-inline: auto;
+  background: var(--paper);
+  box-shadow: 0 0 2rem #0005;
+}
+
+.parts { flex: 1 }
+
+header { padding: 0.75rem var(--margin) }
+p { margin: 0 }
+
+.title {
+  display: flex;
+  flex-wrap: wrap;
+  align-items: baseline;
+  justify-content: space-between;
+  margin-bottom: 0.625rem;
+  padding-bottom: 0.375rem;
+  border-bottom: 4px double var(--print);
+}
+
+h1 { margin: 0; font-size: clamp(1.125rem, 6vw, 1.75rem); font-weight: 700 }
+
+.site {
+  border-bottom: 1px dotted var(--faint);
+  color: var(--pen);
+  font-size: 1.5rem;
+  font-weight: 700;
+}

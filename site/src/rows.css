@@ -1,0 +1,74 @@
+section {
+  --tick-width: 3rem;
+  --fee-width: 4.25rem;
+}
+
+ul {
+  margin: 0;
+  padding: 0;
+  list-style: none;
+}
+
+.ruled {
+  display: flex;
+  margin: 0;
+  border-bottom: 1px solid var(--rule);
+}
+
+.headings { border-color: var(--print) }
+.headings > span { padding-block: 0.3rem }
+
+.tick, .fee, .ours {
+  display: grid;
+  flex: none;
+  place-content: center;
+  place-items: center;
+  text-align: center;
+}
+
+.tick { width: var(--tick-width) }
+.fee { width: var(--fee-width) }
+.ours { width: calc(var(--tick-width) + var(--fee-width)) }
+
+.tally {
+  flex: 1;
+  min-width: 0;
+  padding-inline: 0.75rem;
+  border-left: 3px double color-mix(in srgb, var(--red-pen) 45%, transparent);
+  border-radius: 0;
+}
+
+button.tally {
+  display: grid;
+  grid-template: "name name plus" auto "marks count plus" auto / 1fr auto auto;
+  gap: 0.125rem 0.625rem;
+  align-items: center;
+  padding-block: 0.4rem;
+  text-align: start;
+  outline-offset: -3px;
+  user-select: none;
+}
+
+button.tally.latest { background: var(--highlighter) }
+button.tally:active .plus { background: var(--pen); color: var(--paper) }
+
+.name { grid-area: name; font-size: 1rem; line-height: 1.3 }
+.marks { grid-area: marks }
+.count { grid-area: count; color: var(--pen); font-size: 1.125rem; font-weight: 700; line-height: 1 }
+
+.plus {
+  grid-area: plus;
+  display: grid;
+  place-items: center;
+  width: 2rem;
+  height: 2rem;
+  border: 1.5px solid var(--pen);
+  border-radius: 50%;
+  color: var(--pen);
+}
+
+/* The whole cell is the button, so a narrow phone can spare the plus sign. */
+@media print, (max-width: 22.4rem) {
+  .plus { display: none }
+  button.tally { column-gap: 0 }
+}

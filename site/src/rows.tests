@@ -1,0 +1,37 @@
+import test_tabs { BrowserTab, css, open_tab }
+import ./reading
+
+with test_tabs
+
+// How many strokes are drawn in each group of a row, counting rows from 1.
+fn groups(tab: BrowserTab, row: Int) -> List<Int> {
+  fives = "li:nth-child({row}) .five"
+  List.filled_by(tab.count(css(fives)), i => tab.count(css("{fives}:nth-child({i + 1}) line")))
+}
+
+test "the sample's rows are drawn in fives" {
+  tab = open_tab("/")
+  expect reading.rows(tab) == [
+    "flourandthyme.com 11",
+    "flowerandtime.com 7",
+    "flourandtime.com 6",
+    "flowerandthyme.com 4",
+    "flournthyme.com 2",
+  ]
+  expect groups(tab, 1) == [5, 5, 1] and groups(tab, 2) == [5, 2] and groups(tab, 4) == [4]
+}
+
+test "each tap is one stroke, rows stay in place, and a reload keeps them" {
+  tab = open_tab("/")
+  for _ in 0..4 { tab.double_click("Add a stroke to flournthyme.com") }
+  tab.reload()
+  expect reading.rows(tab)[3..] == ["flowerandthyme.com 4", "flournthyme.com 10"]
+  expect groups(tab, 5) == [5, 5]
+  expect tab.texts(css(".latest .name")) == ["flournthyme.com"]
+}
+
+test "two tabs add to the same tally" {
+  (one, other) = (open_tab("/"), open_tab("/"))
+  for tab in [one, other, one] { tab.click("Add a stroke to flourandthyme.com") }
+  for tab in [one, other] { expect reading.rows(tab)[0] == "flourandthyme.com 14" }
+}

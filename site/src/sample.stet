@@ -1,0 +1,23 @@
+// The survey that a first visit shows, for a made-up bakery.
+import ./survey { Survey }
+
+pub fn filled_in() -> Survey {
+  var sample = Survey("flourandthyme.com")
+  counts = [
+    ("flowerandtime.com", 7),
+    ("flourandtime.com", 6),
+    ("flowerandthyme.com", 4),
+    ("flournthyme.com", 2),
+    ("flourandthyme.com", 11),
+  ]
+  for (name, count) in counts {
+    for _ in 0..count { sample.add_stroke(name) }
+  }
+
+  sample.set_terms("flowerandtime.com", 45, false)
+  sample.set_terms("flourandtime.com", 12, false)
+  sample.set_terms("flowerandthyme.com", none, true)
+  sample.set_terms("flournthyme.com", 9.50, false)
+  sample.set_ticked("flourandtime.com", true)
+  sample
+}
