@@ -31,3 +31,12 @@ h1 { margin: 0; font-size: clamp(1.125rem, 6vw, 1.75rem); font-weight: 700 }
   font-size: 1.5rem;
   font-weight: 700;
 }
+
+.foot {
+  position: sticky;
+  bottom: 0;
+  z-index: 5;
+  border-top: 2px solid var(--print);
+  background: var(--paper);
+  box-shadow: 0 -0.25rem 0.75rem #0002;
+}

@@ -1,4 +1,5 @@
 import site
+import ./entry { Entry }
 import ./rows { Rows }
 import ./saved
 
@@ -10,6 +11,9 @@ view Page() {
       <Masthead/>
       <Rows/>
     </div>
+    <footer class="foot">
+      <Entry/>
+    </footer>
   </main>
 }
 

@@ -20,33 +20,38 @@ pub view Rows() {
 }
 
 view SiteRow() {
-  <li class="ruled">
-    <span class="ours caption">"Our name"</span>
-    <TallyButton name={saved.form.site}/>
-  </li>
+  <Row name={saved.form.site}><span class="ours caption">"Our name"</span></Row>
 }
 
 view VariantRow(name: Domain) {
-  <li class="ruled">
+  <Row name={name}>
     <span class="tick"></span>
     <span class="fee"></span>
-    <TallyButton name={name}/>
+  </Row>
+}
+
+// The children go in the row's margin.
+view Row(name: Domain, children: view()) {
+  live is_latest = saved.form.strokes.last() == name
+
+  <li class="ruled" id={if @is_latest { "latest-row" } else { none }} tabindex="-1">
+    children()
+    <TallyButton name={name} is_latest={@is_latest}/>
   </li>
 }
 
-view TallyButton(name: Domain) {
+view TallyButton(name: Domain, is_latest: Bool) {
   live count = saved.form.count(name)
-  live is_latest = saved.form.strokes.last() == name
 
   <button
     class="plain tally"
-    class.latest={@is_latest}
+    class.latest={is_latest}
     aria-label="Add a stroke to {name}"
     aria-description={@count.with_noun("listener", "listeners")}
     on.click={saved.add_stroke(name)}
   >
     <span class="name typed">{name}</span>
-    <span class="marks"><Strokes count={@count} is_latest={@is_latest}/></span>
+    <span class="marks"><Strokes count={@count} is_latest={is_latest}/></span>
     <span class="count typed">"{@count}"</span>
     <span class="plus"><Icon name={icons.plus}/></span>
   </button>

@@ -1,5 +1,5 @@
 import test_tabs { BrowserTab, css, open_tab }
-import ./reading
+import ./person
 
 with test_tabs
 
@@ -11,7 +11,7 @@ fn groups(tab: BrowserTab, row: Int) -> List<Int> {
 
 test "the sample's rows are drawn in fives" {
   tab = open_tab("/")
-  expect reading.rows(tab) == [
+  expect person.rows(tab) == [
     "flourandthyme.com 11",
     "flowerandtime.com 7",
     "flourandtime.com 6",
@@ -25,7 +25,7 @@ test "each tap is one stroke, rows stay in place, and a reload keeps them" {
   tab = open_tab("/")
   for _ in 0..4 { tab.double_click("Add a stroke to flournthyme.com") }
   tab.reload()
-  expect reading.rows(tab)[3..] == ["flowerandthyme.com 4", "flournthyme.com 10"]
+  expect person.rows(tab)[3..] == ["flowerandthyme.com 4", "flournthyme.com 10"]
   expect groups(tab, 5) == [5, 5]
   expect tab.texts(css(".latest .name")) == ["flournthyme.com"]
 }
@@ -33,5 +33,5 @@ test "each tap is one stroke, rows stay in place, and a reload keeps them" {
 test "two tabs add to the same tally" {
   (one, other) = (open_tab("/"), open_tab("/"))
   for tab in [one, other, one] { tab.click("Add a stroke to flourandthyme.com") }
-  for tab in [one, other] { expect reading.rows(tab)[0] == "flourandthyme.com 14" }
+  for tab in [one, other] { expect person.rows(tab)[0] == "flourandthyme.com 14" }
 }

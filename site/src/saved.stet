@@ -9,9 +9,21 @@ data Saved { survey: Survey, is_sample: Bool = false }
 Saved is Json
 
 // A walk round the office is hard to repeat, so it's kept where a killed browser won't lose it.
-live slot =
-  storage.slot("tally", Saved { survey: sample.filled_in(), is_sample: true }, area: :unsent)
+live slot = storage.slot(
+  "tally",
+  Saved { survey: sample.filled_in(), is_sample: true },
+  area: :unsent,
+  on.outside_change: @undone = none,
+)
 
 pub live form = @slot.value.survey
 
-pub fn add_stroke(name: Domain) { @slot.change(it => it.survey.add_stroke(name)) }
+// The row that Undo has just taken a stroke from, until the strokes change again.
+pub var undone: Domain? = none
+
+pub fn add_stroke(name: Domain) {
+  @slot.change(it => it.survey.add_stroke(name))
+  @undone = none
+}
+
+pub fn undo() { @undone = @slot.change(it => it.survey.undo()) }

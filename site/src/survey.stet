@@ -24,6 +24,13 @@ pub Survey is Json
 
 pub fn Survey.new(site: Domain) -> Survey { Survey { site, variants: Map(), strokes: [] } }
 
+// A spelling that's typed with no ending has the site's.
+pub fn Survey.parse(self, typed: Str) -> domain.Reading {
+  domain.parse(typed, domain.ending(@site))
+}
+
+pub fn Survey.has_row(self, name: Str) -> Bool { name == @site or @variants.has(name) }
+
 pub fn Survey.count(self, name: Str) -> Size { @strokes.count(stroke => stroke == name) }
 
 pub fn Survey.is_marked(self, name: Str, mark: Mark) -> Bool {

@@ -1,0 +1,72 @@
+// The controls under the thumb: a field for a new spelling, and Undo.
+import icons { Icon }
+import ./domain
+import ./saved
+
+pub view Entry() {
+  var typed = ""
+
+  // Half a name is often not a name yet, so a problem shows only after Add has been pressed.
+  var problem: domain.Problem? = none
+  live reading = saved.form.parse(@typed)
+
+  fn add() {
+    match copy @reading {
+      :refused(found) => @problem = found
+      :name(name) => {
+        saved.add_stroke(name)
+        @typed = ""
+        show_latest_row()
+      }
+    }
+  }
+
+  <div class="entry">
+    <p id="entry-note" class="note" role="status" class.problem={@problem is not none}>
+      if @problem is some(found) { {found.message()} } else { {note(@reading)} }
+    </p>
+    <div class="controls">
+      <form on.submit={add()}>
+        <input
+          class="typed"
+          aria-label="New spelling"
+          aria-describedby="entry-note"
+          placeholder="New spelling"
+          inputmode="url"
+          enterkeyhint="done"
+          autocapitalize="none"
+          autocomplete="off"
+          autocorrect="off"
+          spellcheck="false"
+          value={edit @typed}
+          on.input={@problem = none}
+        />
+        <button class="primary" disabled={@typed.is_blank()}>"Add"</button>
+      </form>
+      <button class="undo" disabled={saved.form.strokes.is_empty()} on.click={saved.undo()}>
+        <Icon name={icons.undo_2}/>"Undo"
+      </button>
+    </div>
+  </div>
+}
+
+// Says where Add would put a stroke, or else what the last tap did.
+fn note(reading: domain.Reading) -> Text {
+  if reading is :name(name) {
+    return if saved.form.has_row(name) { "Counts under {name}" } else { "Starts a row for {name}" }
+  }
+
+  if saved.undone is some(name) { return "Took a stroke off {name}" }
+  latest = saved.form.strokes.last() else return "Tap a row, or type a spelling that has none yet."
+  "Listener {saved.form.strokes.size} spelled {latest}"
+}
+
+action show_latest_row() {
+  restart if running
+
+  await next_draw()
+
+  // Moving the focus puts a phone's keyboard away, ready for the next listener's tap.
+  if Window.matches_media("(pointer: coarse)") { Window.focus("latest-row") }
+  Window.scroll_into_view("latest-row")
+}

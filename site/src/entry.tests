@@ -1,0 +1,65 @@
+import test_tabs { BrowserTab, css, open_blank_tab, open_tab }
+import ./person { enter }
+
+with test_tabs
+
+fn shown_note(tab: BrowserTab) -> Text { tab.texts(css("#entry-note"))[0] }
+
+test "a new spelling is typed once, and tapped after that" {
+  tab = open_tab("/")
+  tab.type("New spelling", "Floor and time")
+  expect shown_note(tab) == "Starts a row for floorandtime.com"
+  tab.press("enter")
+  tab.press("enter")
+  expect tab.value("New spelling") == ""
+  tab.click("Add a stroke to floorandtime.com")
+  expect person.rows(tab)[5..] == ["floorandtime.com 2"]
+  expect shown_note(tab) == "Listener 32 spelled floorandtime.com"
+}
+
+test "capitals and a leading www count under the row that's there" {
+  tab = open_tab("/")
+  tab.type("New spelling", "WWW.FlourAndThyme.COM")
+  expect shown_note(tab) == "Counts under flourandthyme.com"
+  tab.click("Add")
+  enter(tab, "www.FlowerAndTime")
+  expect person.rows(tab)[..2] == ["flourandthyme.com 12", "flowerandtime.com 8"]
+  expect person.rows(tab).size == 5
+}
+
+test "a spelling that can't be a domain stays in the field, uncounted, until it's mended" {
+  tab = open_tab("/")
+  before = person.rows(tab)
+  enter(tab, "flour&thyme")
+  expect shown_note(tab) == "A domain name can’t have “&” in it."
+  expect tab.value("New spelling") == "flour&thyme" and person.rows(tab) == before
+  tab.type("New spelling", "flour-thyme")
+  expect shown_note(tab) == "Starts a row for flour-thyme.com"
+}
+
+test "Undo takes strokes off newest first, even after a reload, until there are none" {
+  tab = open_tab("/")
+  tab.click("Add a stroke to flowerandtime.com")
+  enter(tab, "floor")
+  tab.reload()
+  tab.click("Undo")
+  expect shown_note(tab) == "Took a stroke off floor.com"
+  expect person.rows(tab)[1] == "flowerandtime.com 8" and person.rows(tab)[5] == "floor.com 0"
+  tab.click("Undo")
+  expect person.rows(tab)[1] == "flowerandtime.com 7"
+  for _ in 0..30 { tab.click("Undo") }
+  expect tab.is_disabled("Undo") and tab.count(css(".five")) == 0
+  tab.click("Add a stroke to floor.com")
+  expect shown_note(tab) == "Listener 1 spelled floor.com"
+}
+
+test "on a phone, a new row comes into view above the foot, and the keyboard goes away" {
+  tab = open_blank_tab()
+  tab.add_touch_screen()
+  tab.resize(360, 560)
+  tab.visit("/")
+  for name in ["a", "b", "c"] { enter(tab, name) }
+  row = tab.bounding_box(css("#latest-row"))
+  expect 0.0 <= row.y and row.y + row.height <= tab.bounding_box(css(".foot")).y
+  expect tab.is_focused(css("#latest-row"))
+}
