@@ -8,7 +8,7 @@
   box-shadow: 0 0 2rem #0005;
 }
 
-.parts { flex: 1 }
+.parts { flex: 1; padding-bottom: 1.5rem }
 
 header { padding: 0.75rem var(--margin) }
 p { margin: 0 }

@@ -2,6 +2,7 @@ import site
 import ./entry { Entry }
 import ./rows { Rows }
 import ./saved
+import ./totals { Totals }
 
 const config = site.Config { base: "./" }
 
@@ -12,6 +13,7 @@ view Page() {
       <Rows/>
     </div>
     <footer class="foot">
+      <Totals/>
       <Entry/>
     </footer>
   </main>

@@ -11,3 +11,6 @@ pub fn enter(tab: BrowserTab, spelling: Str) {
   tab.type("New spelling", spelling)
   tab.click("Add")
 }
+
+// The foot's count, its share and its bill.
+pub fn totals(tab: BrowserTab) -> List<Text> { tab.texts(css(".reached, .share, .bill")) }

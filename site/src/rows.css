@@ -34,6 +34,14 @@ li { outline: none }
 .fee { width: var(--fee-width) }
 .ours { width: calc(var(--tick-width) + var(--fee-width)) }
 
+/* The real checkbox is invisible, and covers the whole cell so that a thumb can't miss it. */
+label.tick { position: relative; gap: 0; margin: 0; grid-template-columns: auto }
+.tick input { position: absolute; inset: 0; width: 100%; height: 100%; margin: 0; opacity: 0 }
+.tick:has(:focus-visible) { outline: 2px solid var(--ring); outline-offset: -3px }
+.tick:has(:disabled) svg { opacity: 0.45 }
+.tick svg { width: 2rem; height: 2rem; fill: none; stroke: var(--print); stroke-width: 1.5; pointer-events: none }
+.tick .pen { stroke: var(--pen); stroke-width: 3; stroke-linecap: round; stroke-linejoin: round }
+
 .tally {
   flex: 1;
   min-width: 0;

@@ -3,6 +3,8 @@ import icons { Icon }
 import ./domain { Domain }
 import ./saved
 import ./strokes { Strokes }
+import ./survey { Variant }
+import ./wording
 
 pub view Rows() {
   <section aria-labelledby="part-a">
@@ -14,7 +16,7 @@ pub view Rows() {
     </div>
     <ul>
       <SiteRow/>
-      for name in saved.form.variants.keys() { <VariantRow name={name}/> }
+      for name, variant in saved.form.variants { <VariantRow name={name} variant={variant}/> }
     </ul>
   </section>
 }
@@ -23,9 +25,22 @@ view SiteRow() {
   <Row name={saved.form.site}><span class="ours caption">"Our name"</span></Row>
 }
 
-view VariantRow(name: Domain) {
+view VariantRow(name: Domain, variant: Variant) {
   <Row name={name}>
-    <span class="tick"></span>
+    <label class="tick">
+      <input
+        type="checkbox"
+        aria-label="Buy {name}"
+        checked={variant.mark == :ticked}
+        disabled={variant.mark == :taken}
+        on.change={saved.set_ticked(name, checked)}
+      />
+      <svg viewBox="0 0 32 32" aria-hidden="true">
+        <rect x="5" y="7" width="20" height="20"/>
+        if variant.mark == :ticked { <path class="pen" d="M9 16 l6 7 Q20 11 30 3"/> }
+        if variant.mark == :taken { <path d="M5 27 L25 7"/> }
+      </svg>
+    </label>
     <span class="fee"></span>
   </Row>
 }
@@ -47,7 +62,7 @@ view TallyButton(name: Domain, is_latest: Bool) {
     class="plain tally"
     class.latest={is_latest}
     aria-label="Add a stroke to {name}"
-    aria-description={@count.with_noun("listener", "listeners")}
+    aria-description={wording.listeners(@count)}
     on.click={saved.add_stroke(name)}
   >
     <span class="name typed">{name}</span>

@@ -1,11 +1,13 @@
 // What's kept in the browser. Other files read it here, and change it only through these functions.
 import json { Json }
 import storage
+import ./currency { Currency }
 import ./domain { Domain }
+import ./reach { Bill, Reach }
 import ./sample
 import ./survey { Survey }
 
-data Saved { survey: Survey, is_sample: Bool = false }
+data Saved { survey: Survey, currency: Currency = :usd, is_sample: Bool = false }
 Saved is Json
 
 // A walk round the office is hard to repeat, so it's kept where a killed browser won't lose it.
@@ -17,6 +19,9 @@ live slot = storage.slot(
 )
 
 pub live form = @slot.value.survey
+pub live currency = @slot.value.currency
+pub live split = Reach.of(@form)
+pub live bill = Bill.of(@form)
 
 // The row that Undo has just taken a stroke from, until the strokes change again.
 pub var undone: Domain? = none
@@ -27,3 +32,7 @@ pub fn add_stroke(name: Domain) {
 }
 
 pub fn undo() { @undone = @slot.change(it => it.survey.undo()) }
+
+pub fn set_ticked(name: Domain, is_ticked: Bool) {
+  @slot.change(it => it.survey.set_ticked(name, is_ticked))
+}

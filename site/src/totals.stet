@@ -1,0 +1,59 @@
+// How many listeners would have reached the site, and how much of that the ticks bring.
+import ./reach { Reach, percent }
+import ./saved
+import ./wording
+
+pub view Totals() {
+  live split = saved.split
+  live listeners = @split.listeners()
+
+  <section aria-label="Totals">
+    <div class="headline">
+      <div>
+        <h2 class="caption">"Would reach the site"</h2>
+        <p class="reached">{wording.reached(@split)}</p>
+      </div>
+      if @listeners > 0 {
+        <p class="share typed">
+          if @split.caught > 0 {
+            <span class="before">"{percent(@split.right, @listeners)}% → "</span>
+          }
+          "{percent(@split.reached(), @listeners)}%"
+        </p>
+      }
+    </div>
+    <div class="breakdown">
+      <Bar split={@split}/>
+      <p class="bill">{wording.bill(saved.bill, @split.caught, saved.currency)}</p>
+    </div>
+  </section>
+}
+
+table Part  | label: Str {
+  right     | "right"
+  caught    | "caught"
+  lost      | "lost"
+  elsewhere | "someone else’s"
+}
+
+fn size_of(part: Part, split: Reach) -> Int {
+  match part {
+    :right => split.right
+    :caught => split.caught
+    :lost => split.lost
+    :elsewhere => split.elsewhere
+  }
+}
+
+view Bar(split: Reach) {
+  <div class="bar" aria-hidden="true">
+    for part in Part.all {
+      <span class="fill-{part.name}" style.flex-grow="{size_of(part, split)}"></span>
+    }
+  </div>
+  <p class="legend">
+    for part in Part.all {
+      <span><i class="fill-{part.name}"></i>"{size_of(part, split)} {part.label}"</span>
+    }
+  </p>
+}
