@@ -30,6 +30,11 @@ body {
 /* Two quick taps are two listeners, and not a zoom. */
 button { touch-action: manipulation }
 
+button:not(.plain, .link, .primary, .danger, [role], table *, .toast *) {
+  border: 1px solid var(--print);
+  background: var(--paper);
+}
+
 /* The small capitals that label each box on the form. */
 .caption {
   color: var(--faint);
@@ -50,3 +55,35 @@ button { touch-action: manipulation }
   background: var(--print);
   color: var(--paper);
 }
+
+.stamp {
+  display: inline-block;
+  padding: 0.1rem 0.25rem;
+  border: 2px solid;
+  border-radius: 3px;
+  color: var(--red-pen);
+  font: 800 0.6875rem/1.2 var(--font-sans);
+  letter-spacing: 0.08em;
+  text-transform: uppercase;
+  rotate: -7deg;
+}
+
+/* A slip stops short of the foot's controls, or a second tap on Save would land on Undo. */
+dialog.slip {
+  width: calc(100% - 1rem);
+  max-width: 30rem;
+  max-height: calc(100dvh - 4rem);
+  margin: auto auto 3.5rem;
+  padding: 1rem var(--margin);
+  border: 4px double var(--print);
+  border-radius: 0;
+  background: var(--paper);
+  color: var(--print);
+}
+
+.slip h2 { margin: 0 0 0.5rem }
+.slip-name { margin: 0 0 1rem; color: var(--print); font-size: 1.25rem; font-weight: 700 }
+.slip :is(button, select, input:not([type=checkbox])) { min-height: 3rem; font-size: 1rem }
+.slip label:has([type=checkbox]) { min-height: 2.75rem; align-items: center; font-size: 1rem }
+.slip [type=checkbox] { width: 1.5rem; height: 1.5rem; margin-block: 0 }
+.slip footer button { flex: 1 }

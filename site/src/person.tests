@@ -14,3 +14,11 @@ pub fn enter(tab: BrowserTab, spelling: Str) {
 
 // The foot's count, its share and its bill.
 pub fn totals(tab: BrowserTab) -> List<Text> { tab.texts(css(".reached, .share, .bill")) }
+
+pub fn fees(tab: BrowserTab) -> List<Text> { tab.texts(css("button.fee")) }
+
+pub fn set_price(tab: BrowserTab, name: Str, price: Str) {
+  tab.click("Price and owner of {name}")
+  tab.type(css("dialog [inputmode=decimal]"), price)
+  tab.click("Save")
+}

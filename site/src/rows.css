@@ -42,6 +42,11 @@ label.tick { position: relative; gap: 0; margin: 0; grid-template-columns: auto 
 .tick svg { width: 2rem; height: 2rem; fill: none; stroke: var(--print); stroke-width: 1.5; pointer-events: none }
 .tick .pen { stroke: var(--pen); stroke-width: 3; stroke-linecap: round; stroke-linejoin: round }
 
+button.fee { border-radius: 0; outline-offset: -3px }
+.price, .blank { min-width: 3rem; border-bottom: 1px dotted var(--faint); font-size: 0.875rem }
+.price { color: var(--pen); font-weight: 700 }
+.blank { color: var(--faint); font-style: italic }
+
 .tally {
   flex: 1;
   min-width: 0;

@@ -1,9 +1,10 @@
 // Part A of the form: a ruled row for each spelling.
 import icons { Icon }
+import ./details { Details }
 import ./domain { Domain }
 import ./saved
 import ./strokes { Strokes }
-import ./survey { Variant }
+import ./survey { Mark, Variant }
 import ./wording
 
 pub view Rows() {
@@ -27,21 +28,8 @@ view SiteRow() {
 
 view VariantRow(name: Domain, variant: Variant) {
   <Row name={name}>
-    <label class="tick">
-      <input
-        type="checkbox"
-        aria-label="Buy {name}"
-        checked={variant.mark == :ticked}
-        disabled={variant.mark == :taken}
-        on.change={saved.set_ticked(name, checked)}
-      />
-      <svg viewBox="0 0 32 32" aria-hidden="true">
-        <rect x="5" y="7" width="20" height="20"/>
-        if variant.mark == :ticked { <path class="pen" d="M9 16 l6 7 Q20 11 30 3"/> }
-        if variant.mark == :taken { <path d="M5 27 L25 7"/> }
-      </svg>
-    </label>
-    <span class="fee"></span>
+    <TickBox name={name} mark={variant.mark}/>
+    <FeeButton name={name} variant={variant}/>
   </Row>
 }
 
@@ -70,4 +58,51 @@ view TallyButton(name: Domain, is_latest: Bool) {
     <span class="count typed">"{@count}"</span>
     <span class="plus"><Icon name={icons.plus}/></span>
   </button>
+}
+
+view TickBox(name: Domain, mark: Mark) {
+  <label class="tick">
+    <input
+      type="checkbox"
+      aria-label="Buy {name}"
+      checked={mark == :ticked}
+      disabled={mark == :taken}
+      on.change={saved.set_ticked(name, checked)}
+    />
+    <svg viewBox="0 0 32 32" aria-hidden="true">
+      <rect x="5" y="7" width="20" height="20"/>
+      if mark == :ticked { <path class="pen" d="M9 16 l6 7 Q20 11 30 3"/> }
+      if mark == :taken { <path d="M5 27 L25 7"/> }
+    </svg>
+  </label>
+}
+
+view FeeButton(name: Domain, variant: Variant) {
+  var is_open = false
+  live is_taken = variant.mark == :taken
+  live fee = if @is_taken {
+    "Taken"
+  } else if variant.price is some(price) {
+    saved.currency.format(price)
+  } else {
+    "Price?"
+  }
+
+  <button
+    class="plain fee"
+    aria-label="Price and owner of {name}"
+    aria-description={@fee}
+    on.click={@is_open = true}
+  >
+    <span
+      class={
+        if @is_taken { "stamp" } else if variant.price is none { "blank" } else { "price typed" }
+      }
+    >
+      {@fee}
+    </span>
+  </button>
+  if @is_open {
+    <Details name={name} variant={variant} on.close={@is_open = false}/>
+  }
 }

@@ -5,7 +5,7 @@ import ./currency { Currency }
 import ./domain { Domain }
 import ./reach { Bill, Reach }
 import ./sample
-import ./survey { Survey }
+import ./survey { Price, Survey }
 
 data Saved { survey: Survey, currency: Currency = :usd, is_sample: Bool = false }
 Saved is Json
@@ -35,4 +35,8 @@ pub fn undo() { @undone = @slot.change(it => it.survey.undo()) }
 
 pub fn set_ticked(name: Domain, is_ticked: Bool) {
   @slot.change(it => it.survey.set_ticked(name, is_ticked))
+}
+
+pub fn set_terms(name: Domain, price: Price?, is_taken: Bool) {
+  @slot.change(it => it.survey.set_terms(name, price, is_taken))
 }

@@ -1,0 +1,58 @@
+import test_tabs { css, open_tab, role, wait }
+import ./person { fees, set_price }
+
+with test_tabs
+
+test "a price shows in its row and in the bill, and outlasts Undo and a reload" {
+  tab = open_tab("/")
+  expect fees(tab) == ["$45", "$12", "Taken", "$9.50"]
+  tab.click("Add a stroke to flourandtime.com")
+  set_price(tab, "flourandtime.com", "14.99")
+  tab.click("Undo")
+  tab.reload()
+  expect fees(tab) == ["$45", "$14.99", "Taken", "$9.50"]
+  expect person.totals(tab)[2] == "1 tick catches 6 more for $14.99 a year."
+}
+
+test "a price of nothing differs from no price" {
+  tab = open_tab("/")
+  set_price(tab, "flowerandtime.com", "")
+  set_price(tab, "flourandtime.com", "0")
+  expect fees(tab)[..2] == ["Price?", "$0"]
+}
+
+test "marking a ticked name as someone else's takes its listeners out of the share" {
+  tab = open_tab("/")
+  tab.click("Price and owner of flourandtime.com")
+  tab.click("Owned by someone else")
+  tab.click("Save")
+  expect person.totals(tab)[..2] == ["11 of 30 listeners", "37%"]
+  expect fees(tab)[1] == "Taken" and not tab.is_checked("Buy flourandtime.com")
+
+  tab.click("Price and owner of flourandtime.com")
+  tab.click("Owned by someone else")
+  tab.click("Save")
+  expect fees(tab)[1] == "$12" and tab.is_enabled("Buy flourandtime.com")
+}
+
+test "a bad price isn't saved, and a canceled slip changes nothing" {
+  tab = open_tab("/")
+  set_price(tab, "flourandtime.com", each("-3", "cheap", "1.2345", "1000001"))
+  expect tab.count(role(:dialog)) == 1
+  tab.click("Owned by someone else")
+  tab.click("Cancel")
+  expect tab.count(role(:dialog)) == 0 and fees(tab)[1] == "$12"
+  tab.click("Price and owner of flowerandtime.com")
+  expect tab.value("Price a year, in USD") == "45.00"
+  expect not tab.is_checked("Owned by someone else")
+}
+
+test "a second tap on Save can't land on Undo or on a row" {
+  tab = open_tab("/")
+  tab.resize(390, 760)
+  (undo, foot) = (tab.bounding_box("Undo"), tab.bounding_box(css(".foot")))
+  tab.click("Price and owner of flourandtime.com")
+  wait(1s)
+  save = tab.bounding_box("Save")
+  expect not save.overlaps(undo) and save.y >= foot.y
+}

@@ -1,0 +1,9 @@
+// A slip of paper that comes up from the foot of the screen, within a thumb's reach.
+import widgets/dialog
+
+pub view Slip(title: Str, on.close, children: view()) {
+  <dialog.Dialog class="slip" aria-label={title} on.close={on.close()}>
+    <h2 class="caption">{title}</h2>
+    children()
+  </dialog.Dialog>
+}
