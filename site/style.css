@@ -49,6 +49,17 @@ button:not(.plain, .link, .primary, .danger, [role], table *, .toast *) {
   overflow-wrap: anywhere;
 }
 
+input.typed { color: var(--pen) }
+input::placeholder { font-family: var(--font-sans) }
+.problem { color: var(--red-pen); font-weight: 700 }
+
+.hint {
+  margin: 0;
+  padding: 0.875rem var(--margin);
+  color: var(--faint);
+  font: italic 1rem/1.4 var(--font-heading);
+}
+
 .part-title {
   margin: 0;
   padding: 0.3rem var(--margin);
@@ -82,8 +93,21 @@ dialog.slip {
 }
 
 .slip h2 { margin: 0 0 0.5rem }
-.slip-name { margin: 0 0 1rem; color: var(--print); font-size: 1.25rem; font-weight: 700 }
+
+.slip-name {
+  margin: 0 0 1rem;
+  color: var(--print);
+  font-size: 1.25rem;
+  font-weight: 700;
+}
+
 .slip :is(button, select, input:not([type=checkbox])) { min-height: 3rem; font-size: 1rem }
 .slip label:has([type=checkbox]) { min-height: 2.75rem; align-items: center; font-size: 1rem }
 .slip [type=checkbox] { width: 1.5rem; height: 1.5rem; margin-block: 0 }
 .slip footer button { flex: 1 }
+.slip small { overflow-wrap: anywhere }
+
+dialog.confirm { background: var(--paper); overflow-wrap: anywhere }
+
+.more-menu { border: 1px solid var(--print); background: var(--paper) }
+.more-menu button { font-size: 1rem }

@@ -32,6 +32,18 @@ h1 { margin: 0; font-size: clamp(1.125rem, 6vw, 1.75rem); font-weight: 700 }
   font-weight: 700;
 }
 
+.sample {
+  display: flex;
+  gap: 0.5rem;
+  align-items: center;
+  margin-top: 0.625rem;
+  color: var(--faint);
+  font-size: 0.75rem;
+  line-height: 1.2;
+}
+
+.sample button { flex: none; min-height: 2.75rem; margin-left: auto }
+
 .foot {
   position: sticky;
   bottom: 0;

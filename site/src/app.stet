@@ -1,5 +1,7 @@
 import site
+import widgets/dialog
 import ./entry { Entry }
+import ./new_survey { NewSurvey }
 import ./rows { Rows }
 import ./saved
 import ./totals { Totals }
@@ -16,6 +18,8 @@ view Page() {
       <Totals/>
       <Entry/>
     </footer>
+    <NewSurvey/>
+    <dialog.ConfirmDialog/>
   </main>
 }
 
@@ -27,5 +31,12 @@ view Masthead() {
     </div>
     <p class="caption">"Say it aloud. Ask them to spell it back."</p>
     <p class="site typed">{saved.form.site}</p>
+    if saved.is_sample {
+      <p class="sample">
+        <span class="stamp">"Sample"</span>
+        <span>"These answers are made up."</span>
+        <button class="primary" on.click={new_survey.open()}>"Start your own"</button>
+      </p>
+    }
   </header>
 }

@@ -13,7 +13,7 @@
   white-space: nowrap;
 }
 
-.note.problem { color: var(--red-pen); font-weight: 700 }
+.note.problem { color: var(--red-pen) }
 
 .controls, form {
   display: flex;
@@ -21,13 +21,23 @@
   gap: 0.375rem;
 }
 
-form, input { flex: 1; min-width: 0 }
-input, button { min-height: 3rem; margin: 0 }
-button { flex: none; padding-inline: 0.625rem }
+form { flex: 1; min-width: 0 }
+
+.controls :global(button) {
+  flex: none;
+  min-width: 2.75rem;
+  min-height: 3rem;
+  padding-inline: 0.625rem;
+}
 
 /* Safari zooms in on a field whose text is any smaller. */
-input { padding-inline: 0.5rem; color: var(--pen); font-size: 1rem }
-input::placeholder { font-family: var(--font-sans) }
+form :global(input) {
+  flex: 1;
+  min-width: 0;
+  min-height: 3rem;
+  padding-inline: 0.5rem;
+  font-size: 1rem;
+}
 
 @media print {
   .entry { display: none }

@@ -1,6 +1,8 @@
 // The controls under the thumb: a field for a new spelling, and Undo.
 import icons { Icon }
 import ./domain
+import ./menu { MoreMenu }
+import ./name_field { NameField }
 import ./saved
 
 pub view Entry() {
@@ -26,19 +28,13 @@ pub view Entry() {
       if @problem is some(found) { {found.message()} } else { {note(@reading)} }
     </p>
     <div class="controls">
+      <MoreMenu/>
       <form on.submit={add()}>
-        <input
-          class="typed"
+        <NameField
           aria-label="New spelling"
           aria-describedby="entry-note"
           placeholder="New spelling"
-          inputmode="url"
-          enterkeyhint="done"
-          autocapitalize="none"
-          autocomplete="off"
-          autocorrect="off"
-          spellcheck="false"
-          value={edit @typed}
+          text={edit @typed}
           on.input={@problem = none}
         />
         <button class="primary" disabled={@typed.is_blank()}>"Add"</button>

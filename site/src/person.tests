@@ -22,3 +22,10 @@ pub fn set_price(tab: BrowserTab, name: Str, price: Str) {
   tab.type(css("dialog [inputmode=decimal]"), price)
   tab.click("Save")
 }
+
+pub fn start_survey(tab: BrowserTab, site: Str) {
+  tab.click("More")
+  tab.click("New survey…")
+  tab.type("Your domain, spelled correctly", site)
+  tab.click("Start")
+}

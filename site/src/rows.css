@@ -35,12 +35,40 @@ li { outline: none }
 .ours { width: calc(var(--tick-width) + var(--fee-width)) }
 
 /* The real checkbox is invisible, and covers the whole cell so that a thumb can't miss it. */
-label.tick { position: relative; gap: 0; margin: 0; grid-template-columns: auto }
-.tick input { position: absolute; inset: 0; width: 100%; height: 100%; margin: 0; opacity: 0 }
+label.tick {
+  position: relative;
+  gap: 0;
+  margin: 0;
+  grid-template-columns: auto;
+}
+
+.tick input {
+  position: absolute;
+  inset: 0;
+  width: 100%;
+  height: 100%;
+  margin: 0;
+  opacity: 0;
+}
+
 .tick:has(:focus-visible) { outline: 2px solid var(--ring); outline-offset: -3px }
 .tick:has(:disabled) svg { opacity: 0.45 }
-.tick svg { width: 2rem; height: 2rem; fill: none; stroke: var(--print); stroke-width: 1.5; pointer-events: none }
-.tick .pen { stroke: var(--pen); stroke-width: 3; stroke-linecap: round; stroke-linejoin: round }
+
+.tick svg {
+  width: 2rem;
+  height: 2rem;
+  fill: none;
+  stroke: var(--print);
+  stroke-width: 1.5;
+  pointer-events: none;
+}
+
+.tick .pen {
+  stroke: var(--pen);
+  stroke-width: 3;
+  stroke-linecap: round;
+  stroke-linejoin: round;
+}
 
 button.fee { border-radius: 0; outline-offset: -3px }
 .price, .blank { min-width: 3rem; border-bottom: 1px dotted var(--faint); font-size: 0.875rem }
@@ -71,7 +99,14 @@ button.tally:active .plus { background: var(--pen); color: var(--paper) }
 
 .name { grid-area: name; font-size: 1rem; line-height: 1.3 }
 .marks { grid-area: marks }
-.count { grid-area: count; color: var(--pen); font-size: 1.125rem; font-weight: 700; line-height: 1 }
+
+.count {
+  grid-area: count;
+  color: var(--pen);
+  font-size: 1.125rem;
+  font-weight: 700;
+  line-height: 1;
+}
 
 .plus {
   grid-area: plus;

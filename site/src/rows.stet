@@ -19,6 +19,12 @@ pub view Rows() {
       <SiteRow/>
       for name, variant in saved.form.variants { <VariantRow name={name} variant={variant}/> }
     </ul>
+    if saved.form.variants.is_empty() {
+      <p class="hint">
+        "Keep the screen to yourself. "
+        "When someone spells the name another way, type it below, and it gets a row."
+      </p>
+    }
   </section>
 }
 

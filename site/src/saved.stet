@@ -18,10 +18,12 @@ live slot = storage.slot(
   on.outside_change: @undone = none,
 )
 
+pub live is_sample = @slot.value.is_sample
 pub live form = @slot.value.survey
 pub live currency = @slot.value.currency
 pub live split = Reach.of(@form)
 pub live bill = Bill.of(@form)
+pub live has_work = not @is_sample and @form != Survey(@form.site)
 
 // The row that Undo has just taken a stroke from, until the strokes change again.
 pub var undone: Domain? = none
@@ -39,4 +41,9 @@ pub fn set_ticked(name: Domain, is_ticked: Bool) {
 
 pub fn set_terms(name: Domain, price: Price?, is_taken: Bool) {
   @slot.change(it => it.survey.set_terms(name, price, is_taken))
+}
+
+pub fn start_over(site: Domain, prices_in: Currency) {
+  @slot.set(Saved { survey: Survey(site), currency: prices_in })
+  @undone = none
 }

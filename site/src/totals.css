@@ -9,8 +9,22 @@ h2, p { margin: 0 }
 }
 
 .reached { font: 700 1.125rem/1.2 var(--font-heading) }
-.share { color: var(--pen); font-size: 2.25rem; font-weight: 700; line-height: 1; white-space: nowrap }
-.before { color: var(--faint); font-size: 0.9375rem; font-weight: 400; vertical-align: 0.35em; word-spacing: -0.35em }
+
+.share {
+  color: var(--pen);
+  font-size: 2.25rem;
+  font-weight: 700;
+  line-height: 1;
+  white-space: nowrap;
+}
+
+.before {
+  color: var(--faint);
+  font-size: 0.9375rem;
+  font-weight: 400;
+  vertical-align: 0.35em;
+  word-spacing: -0.35em;
+}
 
 .bar {
   display: flex;
@@ -23,11 +37,29 @@ h2, p { margin: 0 }
   .bar span { transition: flex-grow 350ms ease-out }
 }
 
-.legend { display: flex; flex-wrap: wrap; justify-content: space-between; color: var(--faint); font-size: 0.75rem }
-.legend i { display: inline-block; width: 0.7rem; height: 0.7rem; margin-right: 0.25rem; border: 1px solid var(--print); vertical-align: -1px }
+.legend {
+  display: flex;
+  flex-wrap: wrap;
+  justify-content: space-between;
+  color: var(--faint);
+  font-size: 0.75rem;
+}
+
+.legend i {
+  display: inline-block;
+  width: 0.7rem;
+  height: 0.7rem;
+  margin-right: 0.25rem;
+  border: 1px solid var(--print);
+  vertical-align: -1px;
+}
 
 .fill-right { background: var(--pen) }
-.fill-caught { background: repeating-linear-gradient(120deg, var(--pen) 0 2px, transparent 2.5px 4.5px) }
+
+.fill-caught {
+  background: repeating-linear-gradient(120deg, var(--pen) 0 2px, transparent 2.5px 4.5px);
+}
+
 .fill-elsewhere { background: radial-gradient(var(--red-pen) 1px, transparent 1.3px) 0 0 / 4px 4px }
 
 .bill { margin-top: 0.125rem; font-size: 0.8125rem }

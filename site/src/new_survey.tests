@@ -1,0 +1,41 @@
+import test_tabs { css, open_tab }
+import ./person { enter, start_survey }
+
+with test_tabs
+
+test "the sample gives way to a blank form, with its own ending and currency" {
+  tab = open_tab("/")
+  tab.click("Start your own")
+  tab.type("Your domain, spelled correctly", "WWW.Acme.co.uk")
+  tab.type("Prices in", "Pounds sterling")
+  tab.click("Start")
+  tab.reload()
+  expect not tab.is_visible("Start your own")
+  expect person.rows(tab) == ["acme.co.uk 0"] and tab.is_disabled("Undo")
+  expect person.totals(tab)[0] == "Nobody asked yet" and tab.count(css(".share")) == 0
+  enter(tab, "akme")
+  person.set_price(tab, "akme.co.uk", "8")
+  expect person.fees(tab) == ["£8"]
+}
+
+test "a survey needs a name" {
+  tab = open_tab("/")
+  start_survey(tab, " ")
+  expect tab.is_visible("Type a name first.")
+  tab.click("Cancel")
+  expect person.rows(tab).size == 5
+}
+
+test "real answers are cleared only after a yes" {
+  tab = open_tab("/")
+  start_survey(tab, "acme")
+  enter(tab, each("acme", "akme"))
+  before = person.rows(tab)
+  start_survey(tab, "other")
+  tab.click("Keep it")
+  tab.click("Cancel")
+  expect person.rows(tab) == before
+  start_survey(tab, "other")
+  tab.click("Clear it")
+  expect person.rows(tab) == ["other.com 0"]
+}
