@@ -95,7 +95,7 @@ dialog.slip {
 .slip h2 { margin: 0 0 0.5rem }
 
 .slip-name {
-  margin: 0 0 1rem;
+  margin: 0;
   color: var(--print);
   font-size: 1.25rem;
   font-weight: 700;
@@ -105,6 +105,15 @@ dialog.slip {
 .slip label:has([type=checkbox]) { min-height: 2.75rem; align-items: center; font-size: 1rem }
 .slip [type=checkbox] { width: 1.5rem; height: 1.5rem; margin-block: 0 }
 .slip footer button { flex: 1 }
+
+.slip .link {
+  justify-self: start;
+  align-self: start;
+  margin: 0;
+  font-size: 0.875rem;
+}
+
+.slip .link + form { margin-top: 0 }
 .slip small { overflow-wrap: anywhere }
 
 dialog.confirm { background: var(--paper); overflow-wrap: anywhere }

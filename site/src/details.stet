@@ -1,13 +1,28 @@
 // The slip for one misspelling: its price, and whether someone else owns it.
 import ./domain { Domain }
+import ./respell { RespellForm }
 import ./saved
 import ./slip { Slip }
 import ./survey { Price, Variant }
 
 pub view Details(name: Domain, variant: Variant, on.close) {
-  <Slip title="Price and owner" on.close={on.close()}>
+  var is_respelling = false
+
+  <Slip
+    title={if @is_respelling { "Correct a row" } else { "Price and owner" }}
+    on.close={on.close()}
+  >
     <p class="slip-name typed">{name}</p>
-    <TermsForm name={name} variant={variant} on.close={on.close()}/>
+    if @is_respelling {
+      <RespellForm name={name} on.close={on.close()}/>
+    } else {
+      if saved.form.count(name) == 0 {
+        <button class="link" on.click={saved.remove_if_empty(name)}>"Remove this empty row"</button>
+      } else {
+        <button class="link" on.click={@is_respelling = true}>"I mistyped this row"</button>
+      }
+      <TermsForm name={name} variant={variant} on.close={on.close()}/>
+    }
   </Slip>
 }
 
@@ -26,6 +41,7 @@ view TermsForm(name: Domain, variant: Variant, on.close) {
       <input
         class="typed"
         inputmode="decimal"
+        autofocus
         autocomplete="off"
         placeholder="Not known"
         value={edit @price}

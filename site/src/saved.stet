@@ -43,6 +43,13 @@ pub fn set_terms(name: Domain, price: Price?, is_taken: Bool) {
   @slot.change(it => it.survey.set_terms(name, price, is_taken))
 }
 
+pub fn respell(mistyped: Domain, meant: Domain) {
+  @slot.change(it => it.survey.respell(mistyped, meant))
+  @undone = none
+}
+
+pub fn remove_if_empty(name: Domain) { @slot.change(it => it.survey.remove_if_empty(name)) }
+
 pub fn start_over(site: Domain, prices_in: Currency) {
   @slot.set(Saved { survey: Survey(site), currency: prices_in })
   @undone = none

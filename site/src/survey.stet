@@ -83,6 +83,33 @@ pub fn Survey.set_terms(edit self, name: Str, price: Price?, is_taken: Bool) {
   }
 }
 
+// Moves a mistyped row's listeners to the name that was meant. The old row's price and mark go with
+// it, since they were about another name.
+pub fn Survey.respell(edit self, mistyped: Domain, meant: Domain) {
+  spec moves = (old @variants).has(mistyped) and mistyped != meant
+  claim @site == old @site
+  claim if moves {
+    @strokes == (old @strokes).map(stroke => if stroke == mistyped { meant } else { stroke })
+  } else {
+    identical(self, old self)
+  }
+
+  claim every name, variant in old @variants { name == mistyped or @variants.get(name) == variant }
+
+  if not @variants.has(mistyped) or mistyped == meant { return }
+  if not @has_row(meant) { @variants[meant] = Variant {} }
+  @strokes = @strokes.map(stroke => if stroke == mistyped { meant } else { stroke })
+  @remove_if_empty(mistyped)
+}
+
+pub fn Survey.remove_if_empty(edit self, name: Str) {
+  claim @site == old @site and @strokes == old @strokes
+  claim @variants.has(name) == ((old @variants).has(name) and @count(name) > 0)
+  claim every other, variant in old @variants { other == name or @variants.get(other) == variant }
+
+  if @count(name) == 0 { @variants.retain((other, _) => other != name) }
+}
+
 spec fn differs_only_at(after: Survey, before: Survey, name: Str) -> Bool {
   after.site == before.site
     and after.strokes == before.strokes

@@ -1,0 +1,50 @@
+import test_tabs { BrowserTab, open_tab, role }
+import ./person { enter }
+
+with test_tabs
+
+fn retype(tab: BrowserTab, name: Str, typed: Str) {
+  tab.click("Price and owner of {name}")
+  tab.click("I mistyped this row")
+  tab.type("What they really spelled", typed)
+}
+
+test "a mistyped row joins the one that was meant, and Undo follows its stroke there" {
+  tab = open_tab("/")
+  before = person.rows(tab)
+  enter(tab, "flourandtime.con")
+  retype(tab, "flourandtime.con", "www.FlourAndTime.com")
+  expect tab.has_text(role(:dialog), "Moves 1 listener to flourandtime.com.")
+  tab.click("Correct it")
+  expect tab.count(role(:dialog)) == 0
+  expect person.totals(tab)[2] == "1 tick catches 7 more for $12 a year."
+  tab.click("Undo")
+  expect person.rows(tab) == before
+}
+
+test "a corrected name doesn't inherit the price or the tick of another" {
+  tab = open_tab("/")
+  retype(tab, "flourandtime.com", "floor")
+  tab.press("enter")
+  expect person.rows(tab)[2..] == ["flowerandthyme.com 4", "flournthyme.com 2", "floor.com 6"]
+  expect person.fees(tab)[3] == "Price?" and person.totals(tab)[0] == "11 of 30 listeners"
+}
+
+test "a correction has to be another name" {
+  tab = open_tab("/")
+  retype(tab, "flourandtime.com", each("", "a&b", "WWW.flourandtime"))
+  expect tab.is_disabled("Correct it")
+}
+
+test "a row can be removed only once it's empty" {
+  tab = open_tab("/")
+  before = person.rows(tab)
+  enter(tab, "oops")
+  tab.click("Price and owner of oops.com")
+  expect not tab.is_visible("Remove this empty row")
+  tab.press("escape")
+  tab.click("Undo")
+  tab.click("Price and owner of oops.com")
+  tab.click("Remove this empty row")
+  expect person.rows(tab) == before and tab.count(role(:dialog)) == 0
+}
