@@ -5,6 +5,7 @@ import ./new_survey { NewSurvey }
 import ./rows { Rows }
 import ./saved
 import ./totals { Totals }
+import ./verdict { Verdict }
 
 const config = site.Config { base: "./" }
 
@@ -13,6 +14,7 @@ view Page() {
     <div class="parts">
       <Masthead/>
       <Rows/>
+      <Verdict/>
     </div>
     <footer class="foot">
       <Totals/>

@@ -1,6 +1,6 @@
 // The totals, put into words.
 import ./currency { Currency }
-import ./reach { Bill, Reach }
+import ./reach { Bill, Reach, percent }
 
 pub fn listeners(count: Int) -> Text { count.with_noun("listener", "listeners") }
 
@@ -18,4 +18,10 @@ pub fn bill(ticked: Bill, caught: Int, currency: Currency) -> Text {
   if ticked.unpriced == 0 { return "{gain} for {cost}." }
   if ticked.unpriced == ticked.names { return "{gain}, with no price yet." }
   "{gain} for {cost}, plus {ticked.unpriced} unpriced."
+}
+
+pub fn ceiling(split: Reach) -> Text {
+  most = percent(split.listeners() - split.elsewhere, split.listeners())
+  who = listeners(split.elsewhere)
+  "{who} spelled a name that someone else owns, so the most you can reach is {most}%."
 }
