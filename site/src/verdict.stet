@@ -30,7 +30,7 @@ view Ranking(steps: List<Step>) {
     data_table.column("cost", "Total fee", sortable: false),
     data_table.column("percent_reached", "Reach", sortable: false),
   ]
-  live table = data_table.table(steps, step => step.offer.name, @columns, is_paged: false)
+  live table = data_table.table(steps, step => step.offer.name, @columns)
 
   <data_table.Table table={@table} label="Names by value" cards={false} class="ranking">
     view cell(step, field) {
@@ -48,6 +48,7 @@ view Ranking(steps: List<Step>) {
       }
     }
   </data_table.Table>
+  if @table.page_count > 1 { <data_table.Footer table={@table}/> }
 }
 
 view Share(percent: Int) {

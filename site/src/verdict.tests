@@ -29,3 +29,11 @@ test "a blank form has nothing to rank" {
   expect tab.count(css("table, .ceiling")) == 0
   expect tab.has_text(css("main"), "There’s nothing to buy yet.")
 }
+
+test "a long ranking goes on over the page" {
+  tab = open_tab("/")
+  person.start_survey(tab, "acme")
+  for n in 1..=26 { person.enter(tab, "acme{n}") }
+  tab.click("Next page")
+  expect tab.texts(css(".offer, table b")) == ["acme26.com", "100%"]
+}
