@@ -2,6 +2,7 @@ import site
 import widgets/dialog
 import ./entry { Entry }
 import ./new_survey { NewSurvey }
+import ./planner { Planner }
 import ./rows { Rows }
 import ./saved
 import ./totals { Totals }
@@ -15,6 +16,7 @@ view Page() {
       <Masthead/>
       <Rows/>
       <Verdict/>
+      <Planner/>
     </div>
     <footer class="foot">
       <Totals/>

@@ -39,6 +39,8 @@ pub fn set_ticked(name: Domain, is_ticked: Bool) {
   @slot.change(it => it.survey.set_ticked(name, is_ticked))
 }
 
+pub fn tick_only(names: [Domain]) { @slot.change(it => it.survey.tick_only(names)) }
+
 pub fn set_terms(name: Domain, price: Price?, is_taken: Bool) {
   @slot.change(it => it.survey.set_terms(name, price, is_taken))
 }

@@ -70,6 +70,22 @@ pub fn Survey.set_ticked(edit self, name: Str, is_ticked: Bool) {
   }
 }
 
+pub fn Survey.tick_only(edit self, names: [Domain]) {
+  claim @site == old @site and @strokes == old @strokes
+  claim every name, before in old @variants {
+    @variants.get(name) is some(after)
+      and after.price == before.price
+      and (after.mark == :taken) == (before.mark == :taken)
+      and (after.mark == :ticked) == (names.has(name) and before.mark != :taken)
+  }
+
+  for name, edit variant in @variants {
+    if variant.mark != :taken {
+      variant.mark = if names.has(name) { :ticked } else { :open }
+    }
+  }
+}
+
 // Records what the registrar says of a name. Marking it as taken removes its tick.
 pub fn Survey.set_terms(edit self, name: Str, price: Price?, is_taken: Bool) {
   claim differs_only_at(self, old self, name)
