@@ -3,6 +3,7 @@ import icons { Icon }
 import ./details { Details }
 import ./domain { Domain }
 import ./saved
+import ./spelling { Spelling }
 import ./strokes { Strokes }
 import ./survey { Mark, Variant }
 import ./wording
@@ -59,7 +60,7 @@ view TallyButton(name: Domain, is_latest: Bool) {
     aria-description={wording.listeners(@count)}
     on.click={saved.add_stroke(name)}
   >
-    <span class="name typed">{name}</span>
+    <span class="name typed"><Spelling name={name} site={saved.form.site}/></span>
     <span class="marks"><Strokes count={@count} is_latest={is_latest}/></span>
     <span class="count typed">"{@count}"</span>
     <span class="plus"><Icon name={icons.plus}/></span>

@@ -35,3 +35,9 @@ test "two tabs add to the same tally" {
   for tab in [one, other, one] { tab.click("Add a stroke to flourandthyme.com") }
   for tab in [one, other] { expect person.rows(tab)[0] == "flourandthyme.com 14" }
 }
+
+test "a row shows where its spelling goes wrong" {
+  tab = open_tab("/")
+  expect tab.texts(css("li:nth-child(2) .wrong")) == ["w", "e", "i"]
+  expect tab.count(css("li:nth-child(5) .gap")) == 2
+}
