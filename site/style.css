@@ -22,7 +22,11 @@
   --margin: 0.875rem;
 }
 
-body {
+@media print {
+  :root { --desk: white; --paper: white; --highlighter: white }
+}
+
+html, body {
   background: var(--desk);
   color: var(--print);
 }
@@ -49,8 +53,8 @@ button:not(.plain, .link, .primary, .danger, [role], table *, .toast *) {
   overflow-wrap: anywhere;
 }
 
-input.typed { color: var(--pen) }
-input::placeholder { font-family: var(--font-sans) }
+input.typed, select { background-color: light-dark(#fffdf7, #14161c); color: var(--pen) }
+input.typed:placeholder-shown { font-family: var(--font-sans) }
 .problem { color: var(--red-pen); font-weight: 700 }
 
 .hint {
@@ -113,10 +117,11 @@ dialog.slip {
   font-size: 0.875rem;
 }
 
+.slip-name + form { margin-top: 1rem }
 .slip .link + form { margin-top: 0 }
 .slip small { overflow-wrap: anywhere }
 
 dialog.confirm { background: var(--paper); overflow-wrap: anywhere }
 
-.more-menu { border: 1px solid var(--print); background: var(--paper) }
+.more-menu { --popover: var(--paper); border: 1px solid var(--print) }
 .more-menu button { font-size: 1rem }

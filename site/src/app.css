@@ -52,3 +52,34 @@ h1 { margin: 0; font-size: clamp(1.125rem, 6vw, 1.75rem); font-weight: 700 }
   background: var(--paper);
   box-shadow: 0 -0.25rem 0.75rem #0002;
 }
+
+.findings { margin-top: 1.5rem }
+
+/* Back at a desk, the findings lie beside the tally. */
+@media screen and (min-width: 56rem) {
+  .paper { max-width: 62rem; min-height: calc(100dvh - 1.5rem); margin-top: 1.5rem }
+
+  .parts, .foot {
+    display: grid;
+    grid-template-columns: repeat(2, minmax(0, 1fr));
+    column-gap: 2rem;
+    padding-inline: 1.5rem;
+  }
+
+  .parts { padding-top: 0.75rem }
+  .findings { margin-top: 1rem }
+  .foot { align-items: center }
+  .foot :global(.entry) { order: -1; border: 0; background: none }
+}
+
+@media print {
+  .paper {
+    max-width: none;
+    min-height: 0;
+    box-shadow: none;
+    print-color-adjust: exact;
+  }
+
+  .foot { position: static; box-shadow: none; break-inside: avoid }
+  .sample button { display: none }
+}

@@ -11,12 +11,10 @@ import ./verdict { Verdict }
 const config = site.Config { base: "./" }
 
 view Page() {
-  <main class="paper">
+  <main class="paper" class.left-handed={saved.is_left_handed}>
     <div class="parts">
-      <Masthead/>
-      <Rows/>
-      <Verdict/>
-      <Planner/>
+      <div><Masthead/><Rows/></div>
+      <div class="findings"><Verdict/><Planner/></div>
     </div>
     <footer class="foot">
       <Totals/>

@@ -21,6 +21,8 @@
   gap: 0.375rem;
 }
 
+:global(.left-handed) .controls { flex-direction: row-reverse }
+
 form { flex: 1; min-width: 0 }
 
 .controls :global(button) {

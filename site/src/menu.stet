@@ -3,6 +3,7 @@ import icons { Icon }
 import widgets/floating
 import widgets/menus
 import ./new_survey
+import ./saved
 
 pub view MoreMenu() {
   <menus.Menu
@@ -12,5 +13,8 @@ pub view MoreMenu() {
   >
     view label() { <Icon name={icons.ellipsis}/> }
     <menus.MenuItem on.click={new_survey.open()}>"New survey…"</menus.MenuItem>
+    <menus.CheckboxItem checked={saved.is_left_handed} on.click={saved.switch_hands()}>
+      "Left-handed"
+    </menus.CheckboxItem>
   </menus.Menu>
 }

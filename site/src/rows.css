@@ -1,6 +1,7 @@
 section {
   --tick-width: 3rem;
   --fee-width: 4.25rem;
+  --margin-line: 3px double color-mix(in srgb, var(--red-pen) 45%, transparent);
 }
 
 ul {
@@ -43,6 +44,7 @@ label.tick {
 }
 
 .tick input {
+  grid-area: auto;
   position: absolute;
   inset: 0;
   width: 100%;
@@ -73,14 +75,22 @@ label.tick {
 button.fee { border-radius: 0; outline-offset: -3px }
 .price, .blank { min-width: 3rem; border-bottom: 1px dotted var(--faint); font-size: 0.875rem }
 .price { color: var(--pen); font-weight: 700 }
+.long .price { font-size: 0.6875rem; letter-spacing: -0.05em }
 .blank { color: var(--faint); font-style: italic }
 
 .tally {
   flex: 1;
   min-width: 0;
   padding-inline: 0.75rem;
-  border-left: 3px double color-mix(in srgb, var(--red-pen) 45%, transparent);
+  border-left: var(--margin-line);
   border-radius: 0;
+}
+
+:global(.left-handed) .ruled { flex-direction: row-reverse }
+:global(.left-handed) .tally { border-right: var(--margin-line); border-left: 0 }
+
+:global(.left-handed) button.tally {
+  grid-template: "plus name name" auto "plus marks count" auto / auto 1fr auto;
 }
 
 button.tally {

@@ -97,6 +97,7 @@ view FeeButton(name: Domain, variant: Variant) {
 
   <button
     class="plain fee"
+    class.long={@fee.char_count() > 7}
     aria-label="Price and owner of {name}"
     aria-description={@fee}
     on.click={@is_open = true}

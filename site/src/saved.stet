@@ -18,6 +18,9 @@ live slot = storage.slot(
   on.outside_change: @undone = none,
 )
 
+live left_handed = storage.slot("left-handed", false)
+
+pub live is_left_handed = @left_handed.value
 pub live is_sample = @slot.value.is_sample
 pub live form = @slot.value.survey
 pub live currency = @slot.value.currency
@@ -56,3 +59,5 @@ pub fn start_over(site: Domain, prices_in: Currency) {
   @slot.set(Saved { survey: Survey(site), currency: prices_in })
   @undone = none
 }
+
+pub fn switch_hands() { @left_handed.set(not @is_left_handed) }

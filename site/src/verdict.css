@@ -1,4 +1,7 @@
 .ranking {
+  width: auto;
+  margin: 0;
+  padding: 0;
   border: 0;
   border-top: 1px solid var(--print);
   border-radius: 0;
@@ -6,6 +9,7 @@
 }
 
 .ranking :global(table) { width: 100% }
+.ranking :global(.wrap) { min-width: 0 }
 .ranking :global(tr) { --row-background: var(--paper) }
 
 .ranking :global(:is(th, td)) {
@@ -14,7 +18,7 @@
   background: var(--paper);
 }
 
-.ranking :global(:is(th, td):nth-child(2)) { padding-inline: 0 }
+.ranking :global(:is(th, td):nth-child(2)) { padding-inline: 0.375rem }
 
 .ranking :global(th) {
   color: var(--faint);
@@ -45,3 +49,10 @@ b { color: var(--pen); font-size: 1.125rem }
 .gauge span { background: var(--pen) }
 
 .ceiling { padding-bottom: 0; color: var(--red-pen) }
+
+@media (max-width: 22.4rem) {
+  .ranking :global(:is(th, td):first-child) { padding-right: 0 }
+  .ranking :global(:is(th, td):last-child) { padding-left: 0.25rem }
+  .offer, .cost { font-size: 0.8125rem }
+  .gauge { width: 2.5rem }
+}

@@ -1,0 +1,32 @@
+import test_tabs { BrowserTab, css, open_tab }
+import ./person
+
+with test_tabs
+
+fn is_left_of(tab: BrowserTab, one: Str, other: Str) -> Bool {
+  tab.bounding_box(one).x < tab.bounding_box(other).x
+}
+
+test "the strokes and Undo move under a left thumb, and stay there" {
+  tab = open_tab("/")
+  (tally, tick) = ("Add a stroke to flourandtime.com", "Buy flourandtime.com")
+  expect is_left_of(tab, tick, tally) and is_left_of(tab, "More", "Undo")
+  tab.click("More")
+  tab.click("Left-handed")
+  tab.reload()
+  expect is_left_of(tab, tally, tick) and is_left_of(tab, "Undo", "More")
+}
+
+test "a long name and a high price fit a small phone, with targets that a thumb can hit" {
+  tab = open_tab("/")
+  tab.resize(320, 568)
+  long = "flour".repeat(12)
+  person.enter(tab, long)
+  person.set_price(tab, "{long}.com", "999999.99")
+  expect not tab.overflows_horizontally(css("html"))
+  expect not tab.overflows_horizontally(css("#latest-row .fee"))
+  expect not tab.overflows_horizontally(css(".ranking"))
+  for box in tab.bounding_boxes(css("li button, li input, .controls button, .controls input")) {
+    expect box.width >= 44.0 and box.height >= 44.0
+  }
+}
