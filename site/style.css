@@ -125,3 +125,6 @@ dialog.confirm { background: var(--paper); overflow-wrap: anywhere }
 
 .more-menu { --popover: var(--paper); border: 1px solid var(--print) }
 .more-menu button { font-size: 1rem }
+
+/* A toast mustn't cover the foot's controls. */
+.toasts { --toasts-inset: 1rem 1rem auto auto }

@@ -1,5 +1,6 @@
 import site
 import widgets/dialog
+import widgets/toasts
 import ./entry { Entry }
 import ./new_survey { NewSurvey }
 import ./planner { Planner }
@@ -22,6 +23,7 @@ view Page() {
     </footer>
     <NewSurvey/>
     <dialog.ConfirmDialog/>
+    <toasts.ToastList/>
   </main>
 }
 

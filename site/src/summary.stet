@@ -1,0 +1,32 @@
+// The form as plain text, for a message to whoever signs off the fees.
+import ./currency { Currency }
+import ./reach { Bill, Reach, percent }
+import ./survey { Survey, Variant }
+import ./wording
+
+pub fn write(survey: Survey, currency: Currency) -> Text {
+  split = Reach.of(survey)
+  bill = Bill.of(survey)
+  var lines: List<Text> = [
+    "How people spell {survey.site}",
+    "",
+    "{split.right} × {survey.site} (our name)",
+  ]
+  for name in survey.variants.keys().sorted_by(name => -survey.count(name)) {
+    lines.push("{survey.count(name)} × {name} ({terms(survey.variants[name], currency)})")
+  }
+
+  share = percent(split.reached(), split.listeners())
+  lines.extend(["", "Would reach the site: {wording.reached(split)} ({share}%)."])
+  if bill.names > 0 { lines.push(wording.bill(bill, split.caught, currency)) }
+  lines.join("\n")
+}
+
+fn terms(variant: Variant, currency: Currency) -> Text {
+  fee = variant.price.map(price => "{currency.format(price)} a year") else "no price yet"
+  match variant.mark {
+    :open => fee
+    :ticked => "ticked to buy, {fee}"
+    :taken => "owned by someone else"
+  }
+}
