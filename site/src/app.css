@@ -44,6 +44,8 @@ h1 { margin: 0; font-size: clamp(1.125rem, 6vw, 1.75rem); font-weight: 700 }
 
 .sample button { flex: none; min-height: 2.75rem; margin-left: auto }
 
+.unreadable { margin-top: 0.5rem }
+
 .foot {
   position: sticky;
   bottom: 0;

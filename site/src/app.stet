@@ -42,5 +42,10 @@ view Masthead() {
         <button class="primary" on.click={new_survey.open()}>"Start your own"</button>
       </p>
     }
+    if saved.is_unreadable {
+      <p class="problem unreadable" role="alert">
+        "Your saved survey couldn’t be read, so this is the sample."
+      </p>
+    }
   </header>
 }

@@ -21,6 +21,7 @@ live slot = storage.slot(
 live left_handed = storage.slot("left-handed", false)
 
 pub live is_left_handed = @left_handed.value
+pub live is_unreadable = @slot.is_unreadable
 pub live is_sample = @slot.value.is_sample
 pub live form = @slot.value.survey
 pub live currency = @slot.value.currency
