@@ -1,4 +1,5 @@
 // Whole walks round the office, checked against a plain model that shares no code with the page.
+import random
 import test_tabs { BrowserTab, css, open_tab }
 import ./person
 
@@ -52,12 +53,25 @@ fn Model.play(edit self, tab: BrowserTab, move: Move) {
   }
 }
 
-test "the page agrees with the model after every move" (moves: List<Move>) {
-  set_time_limit(5m)
+// Every move there is, twice over and shuffled, with enough Undos to take some strokes back.
+fn shuffled_walk(seed: u64) -> List<Move> {
+  var moves = List<Move>()
+  for name in Name.all {
+    for style in Style.all { moves.push(:hear(name, style)) }
+    moves.extend([:undo, :undo, :tick(name), :tick(name), :switch_owner(name)])
+  }
+
+  var walk = moves + moves, generator = random.new(seed)
+  generator.shuffle(edit walk)
+  walk
+}
+
+test "the page agrees with the model after every move" {
+  set_time_limit(2m)
   tab = open_tab("/")
   person.start_survey(tab, "acme")
   var model = Model {}
-  for move in [Move.hear(:akme, :plain)] + moves {
+  for move in shuffled_walk(u64(each(0..8))) {
     model.play(tab, move)
     expect person.rows(tab)
       == model.rows.map(row => "{row.address()} {model.heard.count(name => name == row)}")
