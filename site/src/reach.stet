@@ -12,6 +12,7 @@ pub fn Reach.of(survey: Survey) -> Reach {
   claim result.right == survey.strokes.count(name => name == survey.site)
   claim result.reached() == survey.strokes.count(name => reaches_site(survey, name))
   claim result.reached() <= survey.strokes.count(name => not survey.is_marked(name, :taken))
+  claim result.elsewhere == survey.strokes.count(name => survey.is_marked(name, :taken))
 
   var right = 0, caught = 0, lost = 0, elsewhere = 0
   for name in survey.strokes {
@@ -38,6 +39,11 @@ pub proof fn a_taken_name_never_reaches_the_site(survey: Survey, name: Str) {
 pub data Bill { names: Size, unpriced: Size, total: Money }
 
 pub fn Bill.of(survey: Survey) -> Bill {
+  spec variants = survey.variants.values()
+  claim result.names == variants.count(row => row.mark == :ticked)
+  claim result.unpriced == variants.count(row => row.mark == :ticked and row.price is none)
+  claim result.total == variants.sum(row => if row.mark == :ticked { row.price else 0 } else { 0 })
+
   ticked = survey.variants.values().filter(variant => variant.mark == :ticked)
   Bill {
     names: ticked.size,
@@ -52,6 +58,7 @@ pub fn percent(part: Int, whole: Int) -> Int {
   claim 0 <= result <= 100
   claim (result == 0) == (part == 0)
   claim (result == 100) == (part == whole and whole > 0)
+  claim if 1 < result < 99 { -whole <= 2 * (result * whole - part * 100) <= whole }
 
   if part == 0 { return 0 }
   if part == whole { return 100 }

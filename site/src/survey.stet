@@ -34,6 +34,8 @@ pub fn Survey.has_row(self, name: Str) -> Bool { name == @site or @variants.has(
 pub fn Survey.count(self, name: Str) -> Size { @strokes.count(stroke => stroke == name) }
 
 pub fn Survey.is_marked(self, name: Str, mark: Mark) -> Bool {
+  claim result == any known, variant in @variants { known == name and variant.mark == mark }
+
   @variants.get(name) is some(variant) and variant.mark == mark
 }
 
