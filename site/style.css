@@ -23,7 +23,12 @@
 }
 
 @media print {
-  :root { --desk: white; --paper: white; --highlighter: white }
+  :root {
+    color-scheme: light;
+    --desk: white;
+    --paper: white;
+    --highlighter: white;
+  }
 }
 
 html, body {
@@ -120,6 +125,14 @@ dialog.slip {
 .slip-name + form { margin-top: 1rem }
 .slip .link + form { margin-top: 0 }
 .slip small { overflow-wrap: anywhere }
+
+/* With the keyboard up, a slip closes ranks so that its buttons stay in view. */
+@media (max-height: 32rem) {
+  dialog.slip { padding-block: 0.5rem }
+  .slip h2, .slip .aside { display: none }
+  .slip form { gap: 0.25rem }
+  .slip footer { margin: 0; padding: 0.25rem 0 0; border: 0 }
+}
 
 dialog.confirm { background: var(--paper); overflow-wrap: anywhere }
 

@@ -48,7 +48,7 @@ view TermsForm(name: Domain, variant: Variant, on.close) {
       />
     </label>
     <label><input type="checkbox" checked={edit @is_taken}/>"Owned by someone else"</label>
-    <small>"Someone else’s name never counts as reaching the site."</small>
+    <small class="aside">"Someone else’s name never counts as reaching the site."</small>
     <footer>
       <button type="button" on.click={on.close()}>"Cancel"</button>
       <button class="primary">"Save"</button>

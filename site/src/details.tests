@@ -56,3 +56,12 @@ test "a second tap on Save can't land on Undo or on a row" {
   save = tab.bounding_box("Save")
   expect not save.overlaps(undo) and save.y >= foot.y
 }
+
+test "Save stays in view when the keyboard takes half the screen" {
+  tab = open_tab("/")
+  tab.resize(390, 380)
+  tab.click("Price and owner of flourandtime.com")
+  wait(1s)
+  (save, paper) = (tab.bounding_box("Save"), tab.bounding_box(role(:dialog)))
+  expect save.y + save.height <= paper.y + paper.height
+}

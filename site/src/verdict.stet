@@ -48,7 +48,9 @@ view Ranking(steps: List<Step>) {
       }
     }
   </data_table.Table>
-  if @table.page_count > 1 { <data_table.Footer table={@table}/> }
+  if @table.page_count > 1 {
+    <div class="pages"><data_table.Footer table={@table}/></div>
+  }
 }
 
 view Share(percent: Int) {
