@@ -58,16 +58,21 @@ fn without_lead(text: Str) -> Str {
   text
 }
 
-// Drops a path, and the spaces and the full stop that a phone's keyboard slips in. It also gives
-// letters outside ASCII one form, whatever their case.
+// Drops a path, and the spaces and the full stop that a phone's keyboard slips in.
 fn tidy(text: Str) -> Text {
-  host = unicode.words(text.cut('/').0).join("")
-  folded = unicode.nfc(unicode.fold_simple(unicode.nfkc(host)))
+  // Pasted text can have any kind of space after its www, and some keyboards type wide letters.
+  words = unicode.words(text)
+  start = words.find_where(word => fold(word) != "www") else words.size
+  address = words[start..].join(" ")
+  host = fold(without_lead(address).cut('/').0.replace(" ", ""))
 
   // Closing up the spaces can bring another www to the front, as in "w w w . acme".
-  name = without_lead(folded)
+  name = without_lead(host)
   name.strip_suffix(".") else name
 }
+
+// Gives letters outside ASCII one form, whatever their case.
+fn fold(text: Str) -> Text { unicode.nfc(unicode.fold_simple(unicode.nfkc(text))) }
 
 fn find_problem(name: Str) -> Problem? {
   for character in name.chars {

@@ -18,6 +18,15 @@ test "the ways of writing one name all read as that name" {
   expect parse(typed, "com") == :name("acme.com")
 }
 
+test "any kind of space sets a www apart from the name" {
+  space = each(" ", "\t", "\u{a0}", "\u{3000}")
+  for typed in ["www{space}acme", "{space}www acme", "{space}https://acme", "ＷＷＷ{space}acme"] {
+    expect parse(typed, "com") == :name("acme.com")
+  }
+
+  expect parse("https://www{space}acme/", "com") == :name("acme.com")
+}
+
 test "names that would be registered apart stay apart" {
   typed = each("wwwacme.com", "ww.acme.com", "acme.www.com", "ac-me.com", "acme.co", "acmé.com")
   expect parse(typed, "com") == :name(typed)
