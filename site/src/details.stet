@@ -1,11 +1,10 @@
 // The slip for one misspelling: its price, and whether someone else owns it.
-import ./domain { Domain }
 import ./respell { RespellForm }
 import ./saved
 import ./slip { Slip }
 import ./survey { Price, Variant }
 
-pub view Details(name: Domain, variant: Variant, on.close) {
+pub view Details(name: Text, variant: Variant, on.close) {
   var is_respelling = false
 
   <Slip
@@ -26,7 +25,7 @@ pub view Details(name: Domain, variant: Variant, on.close) {
   </Slip>
 }
 
-view TermsForm(name: Domain, variant: Variant, on.close) {
+view TermsForm(name: Text, variant: Variant, on.close) {
   var price: Price? = variant.price
   var is_taken = variant.mark == :taken
 

@@ -5,10 +5,20 @@ import unicode
 const max_name_length = 253
 const max_label_length = 63
 
-// A name as `parse` gives it: in small letters, with an ending, and with no leading www.
-pub type Domain = Text
+// A name as `parse` gives it: in small letters, with an ending, and with no leading www. Only a
+// Domain can start a row. Saved names are tested too, so a stricter rule would need an upgrade.
+pub type Domain = Text where is_domain(it)
 
-pub type Problem = blank | bad_character(Char) | stray_dot | stray_hyphen | too_long
+pub fn is_domain(name: Str) -> Bool {
+  name.lower_ascii() == name
+    and without_lead(name) == name
+    and tidy(name) == name
+    and name.has('.')
+    and find_problem(name) is none
+}
+
+// `other` is for a name that tidying would change a second time. No spelling is known to give it.
+pub type Problem = blank | bad_character(Char) | stray_dot | stray_hyphen | too_long | other
 
 pub fn Problem.message(self) -> Text {
   match self {
@@ -17,6 +27,7 @@ pub fn Problem.message(self) -> Text {
     :stray_dot => "A dot needs letters on both sides."
     :stray_hyphen => "A hyphen needs letters on both sides."
     :too_long => "That’s too long for a domain name."
+    :other => "That can’t be read as a domain name."
   }
 }
 
@@ -28,7 +39,8 @@ pub fn parse(typed: Str, usual_ending: Str) -> Reading {
   if bare is "" | "www" { return :refused(:blank) }
 
   name = if bare.has('.') { bare } else { "{bare}.{usual_ending}" }
-  if find_problem(name) is some(problem) { :refused(problem) } else { :name(name) }
+  if find_problem(name) is some(problem) { return :refused(problem) }
+  if Domain.of(name) is some(domain) { :name(domain) } else { :refused(:other) }
 }
 
 pub proof fn capitals_share_a_row(one: Str, other: Str, usual_ending: Str) {
@@ -41,21 +53,41 @@ pub proof fn www_shares_a_row(plain: Str, with_www: Str, usual_ending: Str) {
   claim parse(with_www, usual_ending) == parse(plain, usual_ending)
 }
 
+pub proof fn a_name_reads_as_itself(name: Domain, usual_ending: Str) {
+  claim parse(name, usual_ending) == :name(name)
+}
+
 // Everything after the first dot, as in "co.uk".
 pub fn ending(name: Str) -> Str { name.cut('.').1 else "" }
 
 // Drops whatever comes before the name itself. A www that runs into the name stays, since
 // wwwacme.com is a domain of its own.
 fn without_lead(text: Str) -> Str {
+  claim result == after_every_lead(text)
+
+  var rest = text
+  loop {
+    invariant after_every_lead(rest) == after_every_lead(text)
+    decreases rest.size
+
+    rest = after_one_lead(rest) else return rest
+  }
+}
+
+spec fn after_every_lead(text: Str) -> Str {
+  claim not result.starts_with("www.")
   decreases text.size
 
-  if text.strip_prefix("www.") is some(rest) { return without_lead(rest) }
-  if text.strip_prefix("www .") is some(rest) { return without_lead(rest) }
-  if text.strip_prefix("www ") is some(rest) { return without_lead(rest) }
-  if text.strip_prefix("https://") is some(rest) { return without_lead(rest) }
-  if text.strip_prefix("http://") is some(rest) { return without_lead(rest) }
-  if text.strip_prefix(" ") is some(rest) { return without_lead(rest) }
-  text
+  if after_one_lead(text) is some(rest) { after_every_lead(rest) } else { text }
+}
+
+fn after_one_lead(text: Str) -> Str? {
+  if text.strip_prefix("www.") is some(rest) { return rest }
+  if text.strip_prefix("www .") is some(rest) { return rest }
+  if text.strip_prefix("www ") is some(rest) { return rest }
+  if text.strip_prefix("https://") is some(rest) { return rest }
+  if text.strip_prefix("http://") is some(rest) { return rest }
+  text.strip_prefix(" ")
 }
 
 // Drops a path, and the spaces and the full stop that a phone's keyboard slips in.

@@ -1,3 +1,6 @@
+// The build can't work out whether a literal is a Domain, so this leaves that to the run.
+fn named(name: Text) -> Reading { :name(name) }
+
 test "the ways of writing one name all read as that name" {
   typed = each(
     "acme.com",
@@ -15,16 +18,16 @@ test "the ways of writing one name all read as that name" {
     "\twww.acme",
     "ＡＣＭＥ",
   )
-  expect parse(typed, "com") == :name("acme.com")
+  expect parse(typed, "com") == named("acme.com")
 }
 
 test "any kind of space sets a www apart from the name" {
   space = each(" ", "\t", "\u{a0}", "\u{3000}")
   for typed in ["www{space}acme", "{space}www acme", "{space}https://acme", "ＷＷＷ{space}acme"] {
-    expect parse(typed, "com") == :name("acme.com")
+    expect parse(typed, "com") == named("acme.com")
   }
 
-  expect parse("https://www{space}acme/", "com") == :name("acme.com")
+  expect parse("https://www{space}acme/", "com") == named("acme.com")
 }
 
 test "names that would be registered apart stay apart" {
@@ -33,12 +36,24 @@ test "names that would be registered apart stay apart" {
 }
 
 test "capitals outside ASCII share a row too" {
-  expect parse(each("CAFÉ", "café", "CAFE\u{301}"), "fr") == :name("café.fr")
+  expect parse(each("CAFÉ", "café", "CAFE\u{301}"), "fr") == named("café.fr")
   expect parse("ΟΔΟΣ", "gr") == parse("οδος", "gr")
 }
 
+// Unicode pairs i with I, which leaves out Turkish's İ and ı.
+test "every other letter in Unicode shares a row with its capital" {
+  for code in unicode.case_pairs() {
+    letter = Char(u32(code))
+    (small, capital) = (unicode.lower_char(letter), unicode.upper_char(letter))
+
+    // Catalan's ŀ is an l and a raised dot, which isn't a letter.
+    expect (parse("a{small}", "com") is :name(_)) == (small != 'ŀ')
+    expect parse("A{capital}", "com") == parse("a{small}", "com")
+  }
+}
+
 test "a name with no ending gets the site's" {
-  expect parse("akmee", ending("acme.co.uk")) == :name("akmee.co.uk")
+  expect parse("akmee", ending("acme.co.uk")) == named("akmee.co.uk")
 }
 
 test "what can't be a domain is refused, with the reason" {
@@ -55,5 +70,15 @@ test "what can't be a domain is refused, with the reason" {
 test "typing a row's own name finds that row" (picks: List<u8>) {
   pieces = ["www", "WWW.", "w", ".", " ", "a", "É", "-", "/", "http://", "com"]
   typed = picks.map(pick => pieces[pick % 11]).join("")
+  expect parse(typed, "com") != :refused(:other)
   if parse(typed, "com") is :name(name) { expect parse(name, "com") == :name(name) }
+}
+
+test "any text is refused, or read as a name that finds its own row" (typed: Text) {
+  expect parse(typed, "com") != :refused(:other)
+  if parse(typed, "com") is :name(name) { expect parse(name, "org") == :name(name) }
+}
+
+test "a paste with a very long lead is still read" {
+  expect parse(each(" ", "www.").repeat(100_000) + "acme", "com") == named("acme.com")
 }

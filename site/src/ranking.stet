@@ -1,10 +1,9 @@
 // Puts the names that could be bought in order of value, with running totals.
 import fields
-import ./domain { Domain }
 import ./reach { percent }
 import ./survey { Money, Price, Survey }
 
-pub data Offer { name: Domain, listeners: Size, price: Price? }
+pub data Offer { name: Text, listeners: Size, price: Price? }
 
 // The names that would bring someone to the site, and that nobody else owns.
 pub fn offers(survey: Survey) -> List<Offer> {

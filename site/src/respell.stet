@@ -1,11 +1,11 @@
 // Corrects a row that the administrator mistyped, without losing its listeners.
-import ./domain { Domain }
+import ./domain
 import ./name_field { NameField }
 import ./saved
 import ./wording
 
-pub view RespellForm(name: Domain, on.close) {
-  var typed = name
+pub view RespellForm(name: Text, on.close) {
+  var typed: Text = name
   live reading = saved.form.parse(@typed)
 
   fn move_strokes() {

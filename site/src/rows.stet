@@ -1,7 +1,6 @@
 // Part A of the form: a ruled row for each spelling.
 import icons { Icon }
 import ./details { Details }
-import ./domain { Domain }
 import ./saved
 import ./spelling { Spelling }
 import ./strokes { Strokes }
@@ -33,7 +32,7 @@ view SiteRow() {
   <Row name={saved.form.site}><span class="ours caption">"Our name"</span></Row>
 }
 
-view VariantRow(name: Domain, variant: Variant) {
+view VariantRow(name: Text, variant: Variant) {
   <Row name={name}>
     <TickBox name={name} mark={variant.mark}/>
     <FeeButton name={name} variant={variant}/>
@@ -41,7 +40,7 @@ view VariantRow(name: Domain, variant: Variant) {
 }
 
 // The children go in the row's margin.
-view Row(name: Domain, children: view()) {
+view Row(name: Text, children: view()) {
   live is_latest = saved.form.strokes.last() == name
 
   <li class="ruled" id={if @is_latest { "latest-row" } else { none }} tabindex="-1">
@@ -50,7 +49,7 @@ view Row(name: Domain, children: view()) {
   </li>
 }
 
-view TallyButton(name: Domain, is_latest: Bool) {
+view TallyButton(name: Text, is_latest: Bool) {
   live count = saved.form.count(name)
 
   <button
@@ -67,7 +66,7 @@ view TallyButton(name: Domain, is_latest: Bool) {
   </button>
 }
 
-view TickBox(name: Domain, mark: Mark) {
+view TickBox(name: Text, mark: Mark) {
   <label class="tick">
     <input
       type="checkbox"
@@ -84,7 +83,7 @@ view TickBox(name: Domain, mark: Mark) {
   </label>
 }
 
-view FeeButton(name: Domain, variant: Variant) {
+view FeeButton(name: Text, variant: Variant) {
   var is_open = false
   live is_taken = variant.mark == :taken
   live fee = if @is_taken {

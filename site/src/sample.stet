@@ -2,13 +2,14 @@
 import ./survey { Survey }
 
 pub fn filled_in() -> Survey {
-  var sample = Survey("flourandthyme.com")
+  site: Text = "flourandthyme.com"
+  var sample = Survey(site)
   counts = [
     ("flowerandtime.com", 7),
     ("flourandtime.com", 6),
     ("flowerandthyme.com", 4),
     ("flournthyme.com", 2),
-    ("flourandthyme.com", 11),
+    (site[..], 11),
   ]
   for (name, count) in counts {
     for _ in 0..count { sample.add_stroke(name) }

@@ -30,7 +30,7 @@ pub live bill = Bill.of(@form)
 pub live has_work = not @is_sample and @form != Survey(@form.site)
 
 // The row that Undo has just taken a stroke from, until the strokes change again.
-pub var undone: Domain? = none
+pub var undone: Text? = none
 
 pub fn add_stroke(name: Domain) {
   @slot.change(it => it.survey.add_stroke(name))
@@ -39,22 +39,22 @@ pub fn add_stroke(name: Domain) {
 
 pub fn undo() { @undone = @slot.change(it => it.survey.undo()) }
 
-pub fn set_ticked(name: Domain, is_ticked: Bool) {
+pub fn set_ticked(name: Text, is_ticked: Bool) {
   @slot.change(it => it.survey.set_ticked(name, is_ticked))
 }
 
-pub fn tick_only(names: [Domain]) { @slot.change(it => it.survey.tick_only(names)) }
+pub fn tick_only(names: [Text]) { @slot.change(it => it.survey.tick_only(names)) }
 
-pub fn set_terms(name: Domain, price: Price?, is_taken: Bool) {
+pub fn set_terms(name: Text, price: Price?, is_taken: Bool) {
   @slot.change(it => it.survey.set_terms(name, price, is_taken))
 }
 
-pub fn respell(mistyped: Domain, meant: Domain) {
+pub fn respell(mistyped: Text, meant: Domain) {
   @slot.change(it => it.survey.respell(mistyped, meant))
   @undone = none
 }
 
-pub fn remove_if_empty(name: Domain) { @slot.change(it => it.survey.remove_if_empty(name)) }
+pub fn remove_if_empty(name: Text) { @slot.change(it => it.survey.remove_if_empty(name)) }
 
 pub fn start_over(site: Domain, prices_in: Currency) {
   @slot.set(Saved { survey: Survey(site), currency: prices_in })

@@ -6,7 +6,11 @@ with test_tabs
 test "a saved survey that can't be read is reported, and not passed off as the sample" {
   tab = open_tab("/")
   expect tab.count(css(".unreadable")) == 0
-  tab.store(:unsent, "tally", `{"survey":{"site":"a.com","variants":{},"strokes":["b.com"]}}`)
+  text = each(
+    `{"survey":{"site":"a.com","variants":{},"strokes":["b.com"]}}`,
+    `{"survey":{"site":"a.com","variants":{"WWW.A.com":{}},"strokes":["WWW.A.com"]}}`,
+  )
+  tab.store(:unsent, "tally", text)
   tab.reload()
   expect tab.has_text(css(".unreadable"), "couldn’t be read")
 }

@@ -1,6 +1,6 @@
 // The filled-in form: what each listener spelled, and what's known about each misspelling.
 import json { Json }
-import ./domain { Domain }
+import ./domain { Domain, is_domain }
 
 pub type Money = Decimal(2)
 pub type Price = Money where 0 <= it <= 1_000_000, "Enter a price from 0 to 1,000,000."
@@ -11,12 +11,14 @@ pub data Variant { price: Price? = none, mark: Mark = :open }
 
 pub type Survey {
   // The company's own name. It always has a row, and is never a variant.
-  pub readonly site: Domain,
+  pub readonly site: Text,
   // The other rows, in the order that they were first heard.
-  pub readonly variants: Map<Domain, Variant>,
+  pub readonly variants: Map<Text, Variant>,
   // What each listener spelled, oldest first. Every count is worked out from this.
-  pub readonly strokes: List<Domain>,
+  pub readonly strokes: List<Text>,
 }
+  // Reading a saved survey tests these. Each row's name is tested once, and not for every stroke.
+  claim is_domain(@site) and every name, _ in @variants { is_domain(name) }
   claim not @variants.has(@site)
   claim every stroke in @strokes { stroke == @site or @variants.has(stroke) }
 
@@ -52,7 +54,7 @@ pub fn Survey.add_stroke(edit self, name: Domain) {
 }
 
 // The stroke's row stays even if it's now empty, since it may carry a price or a tick.
-pub fn Survey.undo(edit self) -> Domain? {
+pub fn Survey.undo(edit self) -> Text? {
   claim result == (old @strokes).last()
   claim @strokes == (old @strokes)[..max(old @strokes.size - 1, 0)]
   claim @site == old @site and identical(@variants, old @variants)
@@ -72,7 +74,7 @@ pub fn Survey.set_ticked(edit self, name: Str, is_ticked: Bool) {
   }
 }
 
-pub fn Survey.tick_only(edit self, names: [Domain]) {
+pub fn Survey.tick_only(edit self, names: [Text]) {
   claim @site == old @site and @strokes == old @strokes
   claim every name, before in old @variants {
     @variants.get(name) is some(after)
@@ -103,7 +105,7 @@ pub fn Survey.set_terms(edit self, name: Str, price: Price?, is_taken: Bool) {
 
 // Moves a mistyped row's listeners to the name that was meant. The old row's price and mark go with
 // it, since they were about another name.
-pub fn Survey.respell(edit self, mistyped: Domain, meant: Domain) {
+pub fn Survey.respell(edit self, mistyped: Str, meant: Domain) {
   spec moves = (old @variants).has(mistyped) and mistyped != meant
   claim @site == old @site
   claim if moves {
@@ -137,6 +139,17 @@ spec fn differs_only_at(after: Survey, before: Survey, name: Str) -> Bool {
     }
 }
 
+pub proof fn no_two_rows_differ_only_in_capitals_or_www(survey: Survey, one: Str, other: Str) {
+  require survey.has_row(one) and survey.has_row(other)
+  claim if one.lower_ascii() == other.lower_ascii() { one == other }
+  claim one.lower_ascii() != "www.{other.lower_ascii()}"
+}
+
+pub proof fn a_row_is_found_with_capitals_or_www(survey: Survey, row: Domain, typed: Str) {
+  require typed.lower_ascii() == row or typed.lower_ascii() == "www.{row}"
+  claim survey.parse(typed) == :name(row)
+}
+
 pub proof fn every_listener_is_in_one_row(survey: Survey) {
   spec rows = [survey.site] + survey.variants.keys()
   claim every stroke in survey.strokes { rows.count(row => row == stroke) == 1 }
@@ -146,7 +159,7 @@ pub proof fn every_listener_is_in_one_row(survey: Survey) {
 }
 
 // This is an induction on the strokes. The last one adds 1 to just one row's count.
-proof fn counts_add_up(rows: [Domain], strokes: [Domain]) {
+proof fn counts_add_up(rows: [Text], strokes: [Text]) {
   require every stroke in strokes { rows.count(row => row == stroke) == 1 }
   claim rows.sum(row => strokes.count(stroke => stroke == row)) == strokes.size
 
@@ -156,7 +169,7 @@ proof fn counts_add_up(rows: [Domain], strokes: [Domain]) {
   }
 }
 
-proof fn last_stroke_adds_to_its_rows(rows: [Domain], strokes: [Domain]) {
+proof fn last_stroke_adds_to_its_rows(rows: [Text], strokes: [Text]) {
   require strokes.size > 0
 
   spec last = strokes.size - 1

@@ -29,3 +29,28 @@ test "saved text with a listener in no row isn't accepted" {
   expect json.try_decode<Survey>(`{"site":"a.com","variants":{},"strokes":["a.com"]}`) is not none
   expect json.try_decode<Survey>(`{"site":"a.com","variants":{},"strokes":["b.com"]}`) is none
 }
+
+fn can_be_read(site: Str, variant: Str) -> Bool {
+  text = `{"site":"SITE","variants":{"VARIANT":{}},"strokes":[]}`
+  json.try_decode<Survey>(text.replace("SITE", site).replace("VARIANT", variant)) is not none
+}
+
+test "saved text is accepted only if its names are as typing would give them" {
+  for good in ["akme.com", "wwwacme.com", "café.fr", "ac-me.co.uk"] {
+    expect can_be_read("acme.com", good) and can_be_read(good, "acme.com")
+  }
+
+  bad = each(
+    "WWW.Acme.com",
+    "www.acme.com",
+    "Acme.com",
+    "cafÉ.fr",
+    "cafe\u{301}.fr",
+    "acme",
+    "acme.com.",
+    "ac me.com",
+    "salt&pepper.com",
+    "",
+  )
+  expect not can_be_read("acme.com", bad) and not can_be_read(bad, "acme.com")
+}
