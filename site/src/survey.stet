@@ -31,7 +31,11 @@ pub fn Survey.parse(self, typed: Str) -> domain.Reading {
   domain.parse(typed, domain.ending(@site))
 }
 
-pub fn Survey.has_row(self, name: Str) -> Bool { name == @site or @variants.has(name) }
+pub fn Survey.has_row(self, name: Str) -> Bool {
+  claim result == ([@site] + @variants.keys()).has(name)
+
+  name == @site or @variants.has(name)
+}
 
 pub fn Survey.count(self, name: Str) -> Size { @strokes.count(stroke => stroke == name) }
 
@@ -44,9 +48,11 @@ pub fn Survey.is_marked(self, name: Str, mark: Mark) -> Bool {
 // Counts one more listener, and starts a row if the spelling is new.
 pub fn Survey.add_stroke(edit self, name: Domain) {
   claim @site == old @site and @strokes == old @strokes + [name]
+  claim @variants.keys() == names_with(old self, name)
   claim every known, variant in old @variants { @variants.get(known) == variant }
   claim every known, variant in @variants {
-    (old @variants).has(known) or (known == name and variant == Variant {})
+    (old @variants).has(known)
+      or (known == name and variant == Variant { price: none, mark: :open })
   }
 
   if name != @site and not @variants.has(name) { @variants[name] = Variant {} }
@@ -76,6 +82,7 @@ pub fn Survey.set_ticked(edit self, name: Str, is_ticked: Bool) {
 
 pub fn Survey.tick_only(edit self, names: [Text]) {
   claim @site == old @site and @strokes == old @strokes
+  claim @variants.keys() == (old @variants).keys()
   claim every name, before in old @variants {
     @variants.get(name) is some(after)
       and after.price == before.price
@@ -114,6 +121,15 @@ pub fn Survey.respell(edit self, mistyped: Str, meant: Domain) {
     identical(self, old self)
   }
 
+  claim if moves {
+    @variants.keys() == names_with(old self, meant).filter(name => name != mistyped)
+  }
+
+  claim if moves { not @has_row(mistyped) }
+  claim if moves and not old @has_row(meant) {
+    @variants.get(meant) == Variant { price: none, mark: :open }
+  }
+
   claim every name, variant in old @variants { name == mistyped or @variants.get(name) == variant }
 
   if not @variants.has(mistyped) or mistyped == meant { return }
@@ -126,8 +142,18 @@ pub fn Survey.remove_if_empty(edit self, name: Str) {
   claim @site == old @site and @strokes == old @strokes
   claim @variants.has(name) == ((old @variants).has(name) and @count(name) > 0)
   claim every other, variant in old @variants { other == name or @variants.get(other) == variant }
+  claim if @strokes.has(name) {
+    identical(self, old self)
+  } else {
+    @variants.keys() == (old @variants).keys().filter(other => other != name)
+  }
 
   if @count(name) == 0 { @variants.retain((other, _) => other != name) }
+}
+
+// The misspellings in their order once `name` has a row, which goes last if it's new.
+spec fn names_with(survey: Survey, name: Text) -> [Text] {
+  if survey.has_row(name) { survey.variants.keys() } else { survey.variants.keys() + [name] }
 }
 
 spec fn differs_only_at(after: Survey, before: Survey, name: Str) -> Bool {

@@ -25,6 +25,16 @@ test "a taken name loses its tick, and can't get another" {
   expect survey.is_marked("akme.com", :open)
 }
 
+test "correcting or removing a row leaves the others in their order" {
+  var survey = tallied([("a.com", 1), ("b.com", 1), ("c.com", 1), ("d.com", 1)])
+  meant: Text = "e.com"
+  survey.respell("a.com", meant)
+  expect survey.variants.keys() == ["b.com", "c.com", "d.com", "e.com"]
+  for _ in 0..3 { _ = survey.undo() }
+  for name in ["b.com", "e.com", "acme.com", "unheard.com"] { survey.remove_if_empty(name) }
+  expect survey.variants.keys() == ["c.com", "d.com", "e.com"]
+}
+
 test "saved text with a listener in no row isn't accepted" {
   expect json.try_decode<Survey>(`{"site":"a.com","variants":{},"strokes":["a.com"]}`) is not none
   expect json.try_decode<Survey>(`{"site":"a.com","variants":{},"strokes":["b.com"]}`) is none
