@@ -60,6 +60,10 @@ pub fn percent(part: Int, whole: Int) -> Int {
   claim (result == 100) == (part == whole and whole > 0)
   claim if 1 < result < 99 { -whole <= 2 * (result * whole - part * 100) <= whole }
 
+  // So 1 and 99 stand only for shares that are that small or that large.
+  claim if result == 1 { part * 200 < whole * 3 }
+  claim if result == 99 { part * 200 >= whole * 197 }
+
   if part == 0 { return 0 }
   if part == whole { return 100 }
   ((part * 200 + whole) / (whole * 2)).clamp(1, 99)
