@@ -7,6 +7,14 @@ pub data Offer { name: Text, listeners: Size, price: Price? }
 
 // The names that would bring someone to the site, and that nobody else owns.
 pub fn offers(survey: Survey) -> List<Offer> {
+  claim result.all_distinct(offer => offer.name)
+  claim every name, variant in survey.variants {
+    if variant.mark != :taken and survey.strokes.has(name) {
+      any offer in result { offer.name == name }
+    }
+  }
+
+  claim every offer in result { survey.variants.has(offer.name) }
   claim every offer in result { not survey.is_marked(offer.name, :taken) }
   claim every offer in result {
     offer.listeners == survey.count(offer.name) and offer.listeners > 0
@@ -26,15 +34,24 @@ pub fn offers(survey: Survey) -> List<Offer> {
 }
 
 pub fn Offer.price_per_listener(self) -> Money? {
+  claim (result is none) == (@price is none)
+  claim if result is some(each_one) and @price is some(price) {
+    -@listeners < 2 * (each_one.units * @listeners - price.units) <= @listeners
+  }
+
   @price.map(price => price.div(@listeners, :half_up))
 }
 
 // The cheaper listener comes first, and then the larger crowd. Names with no price go last.
 fn is_better_value(one: Offer, other: Offer) -> Bool {
+  claim result == not may_come_before(other, one)
+  claim never panics
+
   if (one.price is none) != (other.price is none) { return other.price is none }
   if one.price is some(one_price) and other.price is some(other_price) {
     // Multiplying across compares the two rates without rounding them.
-    (left, right) = (one_price * other.listeners, other_price * one.listeners)
+    left = i128(one_price.units) * other.listeners
+    right = i128(other_price.units) * one.listeners
     if left != right { return left < right }
   }
 
@@ -46,15 +63,68 @@ pub data Step { offer: Offer, percent_reached: Int, cost: Money? }
 pub Step is fields.Fields
 
 pub fn steps(survey: Survey) -> List<Step> {
+  spec listed = result.map(step => step.offer)
+  claim is_permutation(listed, offers(survey))
+  claim every later in 0..listed.size {
+    every earlier in 0..later { may_come_before(listed[earlier], listed[later]) }
+  }
+
   var ranked = offers(survey)
+  proof value_is_an_order(ranked)
   ranked.sort_with(is_better_value)
 
   var found = List<Step>(), reached: Int = survey.count(survey.site), cost: Money? = 0
-  for offer in ranked {
+  for at, offer in ranked {
+    invariant found.map(step => step.offer) == ranked[..at]
+
     reached += offer.listeners
     cost = if cost is some(so_far) and offer.price is some(price) { so_far + price } else { none }
     found.push(Step { offer, percent_reached: percent(reached, survey.strokes.size), cost })
   }
 
   found
+}
+
+spec fn may_come_before(upper: Offer, lower: Offer) -> Bool {
+  match (upper.price, lower.price) {
+    (some(upper_price), some(lower_price)) => {
+      saving = lower_price.units * upper.listeners - upper_price.units * lower.listeners
+      saving > 0 or (saving == 0 and upper.listeners >= lower.listeners)
+    }
+    (some(_), none) => true
+    (none, some(_)) => false
+    (none, none) => upper.listeners >= lower.listeners
+  }
+}
+
+proof fn value_is_an_order(listed: [Offer]) {
+  require every offer in listed { offer.listeners > 0 }
+  claim is_strict_weak_order(listed, is_better_value)
+
+  prove every a in listed {
+    every b in listed {
+      every c in listed {
+        if may_come_before(a, b) and may_come_before(b, c) { may_come_before(a, c) }
+      }
+    }
+  } by {
+    value_is_transitive(a, b, c)
+  }
+}
+
+proof fn value_is_transitive(a: Offer, b: Offer, c: Offer) {
+  require a.listeners > 0 and b.listeners > 0 and c.listeners > 0
+  claim if may_come_before(a, b) and may_come_before(b, c) { may_come_before(a, c) }
+
+  if a.price is some(x) and b.price is some(y) and c.price is some(z) {
+    rates_are_transitive(x.units, a.listeners, y.units, b.listeners, z.units, c.listeners)
+  }
+}
+
+// If x/a <= y/b <= z/c, then x/a <= z/c, and those are equal only if all three are.
+proof fn rates_are_transitive(x: Int, a: Int, y: Int, b: Int, z: Int, c: Int) {
+  require a > 0 and b > 0 and c > 0
+  claim if x * b <= y * a and y * c <= z * b { x * c <= z * a }
+  claim if x * b < y * a and y * c <= z * b { x * c < z * a }
+  claim if x * b <= y * a and y * c < z * b { x * c < z * a }
 }
