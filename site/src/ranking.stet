@@ -69,6 +69,10 @@ pub fn steps(survey: Survey) -> List<Step> {
     every earlier in 0..later { may_come_before(listed[earlier], listed[later]) }
   }
 
+  claim every line, step in result {
+    has_totals(survey, listed[..line + 1], step.percent_reached, step.cost)
+  }
+
   var ranked = offers(survey)
   proof value_is_an_order(ranked)
   ranked.sort_with(is_better_value)
@@ -76,6 +80,12 @@ pub fn steps(survey: Survey) -> List<Step> {
   var found = List<Step>(), reached: Int = survey.count(survey.site), cost: Money? = 0
   for at, offer in ranked {
     invariant found.map(step => step.offer) == ranked[..at]
+    invariant reached == survey.count(survey.site) + ranked[..at].sum(done => done.listeners)
+    invariant (cost is none) == ranked[..at].any(done => done.price is none)
+    invariant if cost is some(fee) { fee == ranked[..at].sum(done => done.price else 0) }
+    invariant every line, step in found {
+      has_totals(survey, ranked[..line + 1], step.percent_reached, step.cost)
+    }
 
     reached += offer.listeners
     cost = if cost is some(so_far) and offer.price is some(price) { so_far + price } else { none }
@@ -83,6 +93,15 @@ pub fn steps(survey: Survey) -> List<Step> {
   }
 
   found
+}
+
+// The share and the fee that these offers add up to. agreement.stet ties them to the foot's.
+pub spec fn has_totals(survey: Survey, bought: [Offer], share: Int, cost: Money?) -> Bool {
+  reached = survey.count(survey.site) + bought.sum(offer => offer.listeners)
+  0 <= reached <= survey.strokes.size
+    and share == percent(reached, survey.strokes.size)
+    and (cost is none) == bought.any(offer => offer.price is none)
+    and if cost is some(fee) { fee == bought.sum(offer => offer.price else 0) }
 }
 
 spec fn may_come_before(upper: Offer, lower: Offer) -> Bool {

@@ -7,6 +7,9 @@ pub data Reach { right: Size, caught: Size, lost: Size, elsewhere: Size }
 pub fn Reach.reached(self) -> Int { @right + @caught }
 pub fn Reach.listeners(self) -> Int { @right + @caught + @lost + @elsewhere }
 
+// The percentage that the foot shows.
+pub fn Reach.share(self) -> Int { percent(@reached(), @listeners()) }
+
 pub fn Reach.of(survey: Survey) -> Reach {
   claim result.listeners() == survey.strokes.size
   claim result.right == survey.strokes.count(name => name == survey.site)
@@ -27,7 +30,7 @@ pub fn Reach.of(survey: Survey) -> Reach {
   Reach { right, caught, lost, elsewhere }
 }
 
-spec fn reaches_site(survey: Survey, name: Str) -> Bool {
+pub spec fn reaches_site(survey: Survey, name: Str) -> Bool {
   name == survey.site or survey.is_marked(name, :ticked)
 }
 

@@ -1,6 +1,6 @@
 // The form as plain text, for a message to whoever signs off the fees.
 import ./currency { Currency }
-import ./reach { Bill, Reach, percent }
+import ./reach { Bill, Reach }
 import ./survey { Survey, Variant }
 import ./wording
 
@@ -16,8 +16,7 @@ pub fn write(survey: Survey, currency: Currency) -> Text {
     lines.push("{survey.count(name)} × {name} ({terms(survey.variants[name], currency)})")
   }
 
-  share = percent(split.reached(), split.listeners())
-  lines.extend(["", "Would reach the site: {wording.reached(split)} ({share}%)."])
+  lines.extend(["", "Would reach the site: {wording.reached(split)} ({split.share()}%)."])
   if bill.names > 0 { lines.push(wording.bill(bill, split.caught, currency)) }
   lines.join("\n")
 }

@@ -18,7 +18,7 @@ pub view Totals() {
           if @split.caught > 0 {
             <span class="before">"{percent(@split.right, @listeners)}% → "</span>
           }
-          "{percent(@split.reached(), @listeners)}%"
+          "{@split.share()}%"
         </p>
       }
     </div>
