@@ -2,6 +2,8 @@
 import ./ranking { Offer }
 import ./survey { Money, Price }
 
+part proofs/budget
+
 pub type Basket {
   pub readonly offers: List<Offer> = [],
   pub readonly listeners: Int = 0,
@@ -23,16 +25,58 @@ fn Basket.plus(self, offer: Offer, budget: Price) -> Basket? {
 pub fn best_basket(offers: [Offer], budget: Price) -> Basket {
   claim result.cost <= budget
   claim every offer in result.offers { offers.has(offer) }
+  claim if has_no_repeats(offers) { has_no_repeats(result.offers) }
+
+  // No choice within the budget catches more, or as many for less.
+  claim every names: List<Text> {
+    if cents_for(offers, names) <= budget.units {
+      caught_by(offers, names) < result.listeners
+        or (caught_by(offers, names) == result.listeners
+          and cents_for(offers, names) >= result.cost.units)
+    }
+  }
 
   var cheapest = Map<Int, Basket>()
   cheapest[0] = Basket {}
-  for offer in offers {
-    for basket in cheapest.values() {
+  for at, offer in offers {
+    invariant every size, basket in cheapest { basket.listeners == size and basket.cost <= budget }
+    invariant every _, basket in cheapest { is_drawn_from(basket, offers, at) }
+    invariant covers_every_choice(cheapest, offers[..at], budget)
+
+    spec before = cheapest
+    baskets = cheapest.values()
+    for tried, basket in baskets {
+      invariant every size, kept in cheapest { kept.listeners == size and kept.cost <= budget }
+      invariant every _, kept in cheapest { is_drawn_from(kept, offers, at + 1) }
+      invariant every size, kept in before { covers(cheapest, size, kept.cost.units) }
+      invariant every smaller in baskets[..tried] { covers_with(cheapest, smaller, offer, budget) }
+
       larger = basket.plus(offer, budget) else continue
       if cheapest.get(larger.listeners) is some(rival) and rival.cost <= larger.cost { continue }
       cheapest[larger.listeners] = larger
     }
+
+    proof one_more_offer(before, cheapest, offers, at, budget)
   }
 
   cheapest.values().max_by(basket => basket.listeners) else panic("the empty basket always fits")
+}
+
+spec fn has_no_repeats(offers: [Offer]) -> Bool { offers.all_distinct(offer => offer.name) }
+
+// What buying these names would catch, and what it would cost. One with no price can't be bought.
+pub spec fn caught_by(offers: [Offer], names: [Text]) -> Int {
+  offers.sum(offer => if names.has(offer.name) and offer.price is not none {
+    offer.listeners
+  } else {
+    0
+  })
+}
+
+pub spec fn cents_for(offers: [Offer], names: [Text]) -> Int {
+  offers.sum(offer => if names.has(offer.name) and offer.price is some(price) {
+    price.units
+  } else {
+    0
+  })
 }
