@@ -1,5 +1,6 @@
 // Parts B and C add up their own figures. This proves that the foot shows the same ones, once just
 // those names are ticked. None of it runs in the page.
+import ./budget { best_basket }
 import ./ranking { Offer, has_totals, offers, steps }
 import ./reach { Bill, Reach, reaches_site }
 import ./survey { Money, Price, Survey }
@@ -15,6 +16,40 @@ pub proof fn the_foot_agrees_with_part_b(survey: Survey, line: Size, names: [Tex
   permutation_distinct(listed, offers(survey), offer => offer.name)
   prove every offer in listed { offers(survey).has(offer) }
   ticks_give_the_totals(survey, listed[..line + 1], names, shown.percent_reached, shown.cost)
+}
+
+pub proof fn the_foot_agrees_with_part_c(survey: Survey, limit: Price) {
+  claim if best_basket(offers(survey), limit) returns basket
+      and basket.share(survey) returns share {
+    foot_shows(with_ticks(survey, basket.names()), basket.offers.size, share, basket.cost)
+  }
+
+  if best_basket(offers(survey), limit) returns basket and basket.share(survey) returns share {
+    listeners_add_up(survey, basket.offers)
+    ticks_give_the_totals(survey, basket.offers, basket.names(), share, basket.cost)
+  }
+}
+
+// Part B gives the most that can be reached as everyone but those who spelled a taken name.
+pub proof fn no_ticks_pass_the_ceiling(survey: Survey, names: [Text]) {
+  spec reached = Reach.of(with_ticks(survey, names)).reached()
+  claim reached <= Reach.of(survey).reachable()
+  claim if names == survey.variants.keys() { reached == Reach.of(survey).reachable() }
+
+  spec ticked = with_ticks(survey, names)
+  count_splits(
+    survey.strokes,
+    _ => true,
+    name => survey.is_marked(name, :taken),
+    name => not ticked.is_marked(name, :taken),
+  )
+  if names == survey.variants.keys() {
+    count_same(
+      ticked.strokes,
+      name => reaches_site(ticked, name),
+      name => not ticked.is_marked(name, :taken),
+    )
+  }
 }
 
 fn with_ticks(survey: Survey, names: [Text]) -> Survey {

@@ -1,6 +1,7 @@
 // Finds the names that catch the most listeners for a yearly budget.
 import ./ranking { Offer }
-import ./survey { Money, Price }
+import ./reach { percent }
+import ./survey { Money, Price, Survey }
 
 part proofs/budget
 
@@ -12,6 +13,13 @@ pub type Basket {
   claim every offer in @offers { offer.price is not none }
   claim @listeners == @offers.sum(offer => offer.listeners)
   claim @cost == @offers.sum(offer => offer.price else 0)
+
+pub fn Basket.names(self) -> List<Text> { @offers.map(offer => offer.name) }
+
+// The percentage that would reach the site with these names, and no others.
+pub fn Basket.share(self, survey: Survey) -> Int {
+  percent(survey.count(survey.site) + @listeners, survey.strokes.size)
+}
 
 // Returns none if the offer has no price, or would take the basket over the budget.
 fn Basket.plus(self, offer: Offer, budget: Price) -> Basket? {

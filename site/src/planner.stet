@@ -2,7 +2,6 @@
 import locale
 import ./budget { Basket }
 import ./ranking
-import ./reach { percent }
 import ./saved
 import ./survey { Price }
 
@@ -27,8 +26,8 @@ pub view Planner() {
 }
 
 view Suggestion(basket: Basket) {
-  live names = basket.offers.map(offer => offer.name)
-  live share = percent(saved.split.right + basket.listeners, saved.split.listeners())
+  live names = basket.names()
+  live share = basket.share(saved.form)
   live is_ticked =
     saved.bill.names == @names.size and @names.all(name => saved.form.is_marked(name, :ticked))
 

@@ -6,6 +6,7 @@ pub data Reach { right: Size, caught: Size, lost: Size, elsewhere: Size }
 
 pub fn Reach.reached(self) -> Int { @right + @caught }
 pub fn Reach.listeners(self) -> Int { @right + @caught + @lost + @elsewhere }
+pub fn Reach.reachable(self) -> Int { @listeners() - @elsewhere }
 
 // The percentage that the foot shows.
 pub fn Reach.share(self) -> Int { percent(@reached(), @listeners()) }
