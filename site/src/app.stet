@@ -11,6 +11,11 @@ import ./verdict { Verdict }
 
 const config = site.Config { base: "./" }
 
+// Whichever control starts a new survey, real answers are cleared only after a yes.
+claim before saved.start_over(_, _) {
+  saved.has_work returned false or dialog.confirm returned true
+}
+
 view Page() {
   <main class="paper" class.left-handed={saved.is_left_handed}>
     <div class="parts">

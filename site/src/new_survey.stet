@@ -29,7 +29,7 @@ view NameForm() {
     match copy @reading {
       :refused(found) => @problem = found
       :name(site) => {
-        if saved.has_work and not await confirm_clearing() { return }
+        if saved.has_work() and not await confirm_clearing() { return }
         saved.start_over(site, @prices_in)
         @is_open = false
       }

@@ -39,3 +39,16 @@ test "real answers are cleared only after a yes" {
   tab.click("Clear it")
   expect person.rows(tab) == ["other.com 0"]
 }
+
+test "a price is worth asking about, even with no strokes left, and a blank form isn't" {
+  tab = open_tab("/")
+  start_survey(tab, "blank")
+  start_survey(tab, "acme")
+  enter(tab, "akme")
+  person.set_price(tab, "akme.com", "8")
+  tab.click("Undo")
+  start_survey(tab, "other")
+  tab.click("Keep it")
+  tab.click("Cancel")
+  expect person.fees(tab) == ["$8"]
+}

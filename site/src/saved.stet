@@ -27,10 +27,12 @@ pub live form = @slot.value.survey
 pub live currency = @slot.value.currency
 pub live split = Reach.of(@form)
 pub live bill = Bill.of(@form)
-pub live has_work = not @is_sample and @form != Survey(@form.site)
 
 // The row that Undo has just taken a stroke from, until the strokes change again.
 pub var undone: Text? = none
+
+// Whether starting over would lose anything that was entered on a form of one's own.
+pub fn has_work() -> Bool { not @is_sample and not @form.is_blank() }
 
 pub fn add_stroke(name: Domain) {
   @slot.change(it => it.survey.add_stroke(name))

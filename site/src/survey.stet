@@ -37,6 +37,8 @@ pub fn Survey.has_row(self, name: Str) -> Bool {
   name == @site or @variants.has(name)
 }
 
+pub fn Survey.is_blank(self) -> Bool { @strokes.is_empty() and @variants.is_empty() }
+
 pub fn Survey.count(self, name: Str) -> Size { @strokes.count(stroke => stroke == name) }
 
 pub fn Survey.is_marked(self, name: Str, mark: Mark) -> Bool {
