@@ -32,6 +32,63 @@ test "a tap keeps a stroke that another tab has saved at the same moment" {
   expect person.rows(tab) == ["a.com 1", "b.com 1"]
 }
 
+test "no other change loses a stroke that another tab has saved at the same moment" {
+  tab = open_tab("/")
+  ours =
+    `{"survey":{"site":"a.com","variants":{"b.com":{"price":5},"c.com":{}},"strokes":["b.com"]}}`
+  tab.store(:unsent, "tally", ours)
+  tab.type("Most to spend a year, in USD", "5")
+  control = each("Buy b.com", "Tick only these", "Save", "Remove this empty row", "Correct it")
+  if control is "Save" | "Remove this empty row" { tab.click("Price and owner of c.com") }
+  if control == "Correct it" {
+    tab.click("Price and owner of b.com")
+    tab.click("I mistyped this row")
+    tab.type("What they really spelled", "d")
+  }
+
+  tab.store(:unsent, "tally", ours.replace(`["b.com"]`, `["b.com","c.com"]`), is_heard: false)
+  expect person.rows(tab).has("c.com 0")
+  tab.click(control)
+  tab.reload()
+  expect person.rows(tab).has("c.com 1")
+}
+
+test "Undo takes the newest stroke, and keeps the price and tick, that another tab has just saved" {
+  tab = open_tab("/")
+  person.start_survey(tab, "a.com")
+  tab.click("Add a stroke to a.com")
+  variants = `"variants":{"b.com":{"price":5,"mark":"ticked"}}`
+  theirs = `{"survey":{"site":"a.com",` + variants + `,"strokes":["a.com","b.com"]}}`
+  tab.store(:unsent, "tally", theirs, is_heard: false)
+  tab.click("Undo")
+  expect person.rows(tab) == ["a.com 1", "b.com 0"]
+  expect person.fees(tab) == ["$5"] and tab.is_checked("Buy b.com")
+}
+
+test "names outside ASCII are read back as they were saved" {
+  tab = open_tab("/")
+  person.start_survey(tab, "CAFÉ.fr")
+  for typed in ["cafe\u{301}", "ΟΔΟΣ", "οδος", "STRAẞE", "İpek", "パン"] {
+    person.enter(tab, typed)
+  }
+
+  tab.reload()
+  expect person.rows(tab) == ["café.fr 1", "οδοσ.fr 2", "straße.fr 1", "İpek.fr 1", "パン.fr 1"]
+}
+
+test "a survey of a thousand listeners and forty spellings adds up" {
+  tab = open_tab("/")
+  names = List.filled_by(40, n => "\"a{n}.com\"")
+  variants = List.filled_by(40, n => "{names[n]}:\{\"price\":{n + 1}}").join(",")
+  strokes = List.filled_by(1000, n => names[n % 40]).join(",")
+  text = `{"survey":{"site":"a.com","variants":{VARIANTS},"strokes":[STROKES]}}`
+  tab.store(:unsent, "tally", text.replace("VARIANTS", variants).replace("STROKES", strokes))
+  tab.type("Most to spend a year, in USD", "220")
+  tab.click("Tick only these")
+  expect person.totals(tab)
+    == ["500 of 1,000 listeners", "0% → 50%", "20 ticks catch 500 more for $210 a year."]
+}
+
 test "a slip closes if another tab takes its row away" {
   (one, other) = (open_tab("/"), open_tab("/"))
   one.click("Price and owner of flourandtime.com")
