@@ -73,7 +73,7 @@ pub fn best_basket(offers: [Offer], budget: Price) -> Basket {
 spec fn has_no_repeats(offers: [Offer]) -> Bool { offers.all_distinct(offer => offer.name) }
 
 // What buying these names would catch, and what it would cost. One with no price can't be bought.
-pub spec fn caught_by(offers: [Offer], names: [Text]) -> Int {
+spec fn caught_by(offers: [Offer], names: [Text]) -> Int {
   offers.sum(offer => if names.has(offer.name) and offer.price is not none {
     offer.listeners
   } else {
@@ -81,7 +81,7 @@ pub spec fn caught_by(offers: [Offer], names: [Text]) -> Int {
   })
 }
 
-pub spec fn cents_for(offers: [Offer], names: [Text]) -> Int {
+spec fn cents_for(offers: [Offer], names: [Text]) -> Int {
   offers.sum(offer => if names.has(offer.name) and offer.price is some(price) {
     price.units
   } else {

@@ -67,6 +67,7 @@ fn without_lead(text: Str) -> Str {
 
   var rest = text
   loop {
+    // Dropping one lead doesn't change what's left after all of them.
     invariant after_every_lead(rest) == after_every_lead(text)
     decreases rest.size
 

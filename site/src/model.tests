@@ -25,7 +25,9 @@ pub fn Name.address(self) -> Text { "{@name}.com" }
 
 pub fn Model.count(self, name: Name) -> Int { @heard.count(other => other == name) }
 
-pub fn Model.has_row(self, name: Name) -> Bool { name == :acme or @rows.any(row => row.name == name) }
+pub fn Model.has_row(self, name: Name) -> Bool {
+  name == :acme or @rows.any(row => row.name == name)
+}
 
 pub fn Model.listeners(self, rows: [Row]) -> Int { rows.sum(row => @count(row.name)) }
 
@@ -53,7 +55,9 @@ pub fn Model.suggestion(self) -> List<Row>? {
     choices = choices + choices.map(choice => choice + [row])
   }
 
-  choices.filter(choice => fees(choice) <= limit).max_by(choice => (@listeners(choice), -fees(choice)))
+  choices
+    .filter(choice => fees(choice) <= limit)
+    .max_by(choice => (@listeners(choice), -fees(choice)))
 }
 
 pub fn Model.ticked(self) -> List<Row> { @rows.filter(row => row.is_ticked) }

@@ -3,8 +3,6 @@ import fields
 import ./reach { percent }
 import ./survey { Money, Price, Survey }
 
-part proofs/ranking
-
 pub data Offer { name: Text, listeners: Size, price: Price? }
 
 // The names that would bring someone to the site, and that nobody else owns.
@@ -116,4 +114,10 @@ spec fn may_come_before(upper: Offer, lower: Offer) -> Bool {
     (none, some(_)) => false
     (none, none) => upper.listeners >= lower.listeners
   }
+}
+
+// A sort is only in order if its comparison is consistent.
+proof fn value_is_an_order(listed: [Offer]) {
+  require every offer in listed { offer.listeners > 0 }
+  claim is_strict_weak_order(listed, is_better_value)
 }

@@ -19,7 +19,10 @@ pub fn Reach.of(survey: Survey) -> Reach {
   claim result.elsewhere == survey.strokes.count(name => survey.is_marked(name, :taken))
 
   var right = 0, caught = 0, lost = 0, elsewhere = 0
-  for name in survey.strokes {
+  for at, name in survey.strokes {
+    // The prover finds this by itself, but only after a long search.
+    invariant right + caught == survey.strokes[..at].count(done => reaches_site(survey, done))
+
     match survey.variants.get(name)?.mark {
       none => right += 1
       some(:ticked) => caught += 1

@@ -48,11 +48,4 @@ proof fn one_more_offer(
   }
 
   claim covers_every_choice(after, offers[..at + 1], budget)
-
-  spec offer = offers[at]
-  prove every names: List<Text> {
-    caught_by(offers[..at + 1], names) == caught_by(offers[..at], names) + caught_by([offer], names)
-      and cents_for(offers[..at + 1], names)
-        == cents_for(offers[..at], names) + cents_for([offer], names)
-  }
 }
