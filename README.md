@@ -26,24 +26,40 @@ of phones, and not on a real phone.
   separately. A www is dropped when a dot or a space follows it.
 - **Can the company's own name carry a price, or be someone else's?** Here it can't. It's taken to
   be registered already, so its listeners always reach the site and it isn't in the bill.
+- **Is Turkish İ the capital of i, and I of ı?** Here they aren't. Unicode's default pairs i with I,
+  so İpek and ipek get a row each.
 
 ## The rules, and how each is checked
 
 | Rule | Proved | Only tested |
 |-|-|-|
 | Every listener counts in exactly one row. | Each stroke belongs to one row, and the rows' counts add up to the number of listeners. Correcting or removing a row loses nobody. | |
-| Spellings that differ only in capitals or a leading www share a row. | Capitals from A to Z, and a leading `www.`, never change how a spelling is read. | Other capitals, such as É. A www before a space. That good names are accepted, and different ones kept apart. |
+| Spellings that differ only in capitals or a leading www share a row. | Capitals from A to Z, and a leading `www.`, never change how a spelling is read. No two rows differ only in those, and a row's name finds that row, with or without them. | Other capitals, such as É. A www before a space. Which new names are accepted, and that different ones are kept apart. |
 | Someone else's name never counts as reaching the site. | The number reached is exactly those who spelled the site or a ticked name. Someone else's name can't be ticked, and loses any tick that it had. | |
 | Undo removes the last stroke, and leaves prices and ticks alone. | It removes that stroke, and changes nothing else in the survey. | |
-| The bill is what the ticked names cost. | It's the sum of their prices, with a count of those that have none. | |
-| A rounded share doesn't mislead. | It's 0% only for nobody, and 100% only for everybody. From 2% to 98%, it's the nearest percent. | |
-| A budget's suggestion can be bought. | Its cost is within the budget, and each of its names has a price and is on offer. Someone else's name is never on offer. | That no other choice catches more, or as many for less, against brute force. |
-| Part B puts the best value first. | | Its order and its running totals. |
+| Rows stay in their order. | No change reorders them. Only a new spelling or a correction starts one, which goes last, with no price or mark. Only a corrected or an empty one goes. | |
+| The bill is what the ticked names cost. | It's the sum of their prices, with a count of those that have none. | Its wording. |
+| A rounded share doesn't mislead. | It's 0% only for nobody, and 100% only for everybody. Otherwise it's the nearest percent from 1 to 99. | |
+| Part B puts the best value first. | It has each misspelling that has a stroke and isn't someone else's, once, and no other. The cheaper listener comes first, then the larger crowd, and unpriced names last. A listener's cost is right to the nearest cent. | |
+| A budget's suggestion is the best that it can buy. | It's within the budget, and has only Part B's priced names, each at most once. No other choice of those within the budget catches more, or as many for less. | When it says "That's what's ticked". |
+| Parts B and C agree with the foot. | Ticking just the suggestion, or just Part B's names down to any line, gives the foot the same share and fee. Where Part B has "?", the bill has an unpriced name. No ticks reach more listeners than "the most you can reach", and ticking everything reaches that many. | Turning that most into a percentage. |
+| Real answers are cleared only after a yes. | No control starts a new survey unless it has found no work to lose, or has had a yes. | What counts as work to lose. |
 
-The proofs are about the rules' functions. That the controls call the right ones, and that the page
-draws and saves their answers, is only tested. Page tests read back the rows, the strokes, the bar
-and the figures, and compare whole walks with a plain model. The print layout, the dark colors and
-Part B's small gauges were checked by eye alone, and nothing tests that Print opens the print dialog.
+**Checked as it runs.** A name's form is checked on every call: when it's typed, and again before it
+gets a stroke or a row. A typed name that failed would be refused, and it's only tested that none
+does. A saved survey is checked whenever it's read. One with a name such as `WWW.Acme.com`, or a
+listener in no row, is reported as unreadable.
+
+**Where the proofs stop.** They cover calls that return, so they don't rule out a panic. The last
+rule's proof covers the page's handlers, and relies on Stet's experimental model of a page. The rest
+are about the rules' functions. That the controls call the right ones, and that the page draws and
+saves their answers, is only tested.
+
+**The page's tests** take eight walks of 80 moves, with strokes, Undo, ticks, owners, prices,
+corrections, removals, budgets and reloads. After each move they compare the rows, the foot and
+Parts B and C with a plain model. Others try those changes just after another tab has saved,
+and a survey of 1,000 listeners. The print layout, the dark colors and Part B's small gauges were
+checked by eye alone, and nothing tests that Print opens the print dialog.
 
 ## Other things that you'll notice
 
@@ -66,6 +82,7 @@ It's all in site/src, with each file's tests and styles beside it.
 | | |
 |-|-|
 | Rules | domain, survey, reach, ranking, budget, proofreading |
+| Proofs alone | agreement, and the lemmas in site/src/proofs |
 | Words | wording, summary, currency |
 | State | saved, sample |
 | Views | app, rows, strokes, spelling, totals, entry, menu, verdict, planner, name_field |
