@@ -52,3 +52,25 @@ test "a price is worth asking about, even with no strokes left, and a blank form
   tab.click("Cancel")
   expect person.fees(tab) == ["$8"]
 }
+
+test "a tab that slept on the sample asks before it clears a survey made in another" {
+  tab = open_tab("/")
+  theirs = `{"survey":{"site":"acme.com","variants":{},"strokes":["acme.com"]}}`
+  tab.store(:unsent, "tally", theirs, is_heard: false)
+  start_survey(tab, "other")
+  expect tab.stored(:unsent, "tally") == theirs
+  expect tab.is_visible("Clear the survey of acme.com?")
+}
+
+test "a yes to clearing one survey doesn't clear the one that has taken its place" {
+  (one, other) = (open_tab("/"), open_tab("/"))
+  start_survey(one, "trial")
+  enter(one, "tryal")
+  start_survey(one, "next")
+  start_survey(other, "acme")
+  other.click("Clear it")
+  enter(other, "akme")
+  expect one.is_visible("Clear the survey of trial.com?")
+  one.click("Clear it")
+  expect person.rows(other) == ["acme.com 0", "akme.com 1"]
+}
