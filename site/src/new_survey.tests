@@ -74,3 +74,28 @@ test "a yes to clearing one survey doesn't clear the one that has taken its plac
   one.click("Clear it")
   expect person.rows(other) == ["acme.com 0", "akme.com 1"]
 }
+
+// Each differs from the one before in just one thing.
+const saved_work: List<Text> = [
+  `{"survey":{"site":"a.com","variants":{"c.com":{}},"strokes":[]}}`,
+  `{"survey":{"site":"a.com","variants":{"c.com":{"price":5}},"strokes":[]}}`,
+  `{"survey":{"site":"a.com","variants":{"c.com":{"price":5}},"strokes":["c.com"]}}`,
+  `{"survey":{"site":"b.com","variants":{"c.com":{"price":5}},"strokes":["c.com"]}}`,
+]
+
+test "whatever another tab saves, and whenever, it's kept until a later question gets a yes" {
+  set_time_limit(2m)
+  tab = open_tab("/")
+  (at, is_heard, is_asking) = (each(0..saved_work.size), each(true, false), each(true, false))
+  if is_asking {
+    tab.store(:unsent, "tally", saved_work[(at + 1) % saved_work.size])
+    start_survey(tab, "other")
+  }
+
+  tab.store(:unsent, "tally", saved_work[at], is_heard: is_heard)
+  if is_asking { tab.click("Clear it") } else { start_survey(tab, "other") }
+  expect tab.stored(:unsent, "tally") == saved_work[at]
+  tab.click("Clear it")
+  tab.reload()
+  expect person.rows(tab) == ["other.com 0"]
+}
