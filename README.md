@@ -43,7 +43,7 @@ of phones, and not on a real phone.
 | Part B puts the best value first. | It has each misspelling that has a stroke and isn't someone else's, once, and no other. The cheaper listener comes first, then the larger crowd, and unpriced names last. A listener's cost is right to the nearest cent. | |
 | A budget's suggestion is the best that it can buy. | It's within the budget, and has only Part B's priced names, each at most once. No other choice of those within the budget catches more, or as many for less. | When it says "That's what's ticked". |
 | Parts B and C agree with the foot. | Ticking just the suggestion, or just Part B's names down to any line, gives the foot the same share and fee. Where Part B has "?", the bill has an unpriced name. No ticks reach more listeners than "the most you can reach", and ticking everything reaches that many. | Turning that most into a percentage. |
-| Real answers are cleared only after a yes. | No control starts a new survey unless it has found no work to lose, or has had a yes. | What counts as work to lose. |
+| Real answers are cleared only after a yes. | A new survey replaces only the sample, a form with no strokes or misspellings, or the very answers, prices and ticks that got a yes. Anything else is left as it was. | The question's wording. That it's the newest save that's judged, even if another tab made it. |
 
 **Checked as it runs.** A name's form is checked on every call: when it's typed, and again before it
 gets a stroke or a row. A typed name that failed would be refused, and it's only tested that none

@@ -11,9 +11,9 @@ import ./verdict { Verdict }
 
 const config = site.Config { base: "./" }
 
-// Whichever control starts a new survey, real answers are cleared only after a yes.
-claim before saved.start_over(_, _) {
-  saved.has_work returned false or dialog.confirm returned true
+// Whichever control starts a new survey, the answers that it may clear are those that got a yes.
+claim before saved.start_over(_, _, agreed) {
+  if agreed is some(work) { new_survey.confirm_clearing(work) returned true }
 }
 
 view Page() {

@@ -5,6 +5,7 @@ import ./domain
 import ./name_field { NameField }
 import ./saved
 import ./slip { Slip }
+import ./survey { Survey }
 import ./wording
 
 var is_open = false
@@ -29,8 +30,14 @@ view NameForm() {
     match copy @reading {
       :refused(found) => @problem = found
       :name(site) => {
-        if saved.has_work() and not await confirm_clearing() { return }
-        saved.start_over(site, @prices_in)
+        // Another tab may save more while the question is up, and that needs a yes of its own.
+        var has_started = saved.start_over(site, @prices_in, none)
+        while not has_started {
+          at_stake = copy saved.form
+          if not await confirm_clearing(at_stake) { return }
+          has_started = saved.start_over(site, @prices_in, at_stake)
+        }
+
         @is_open = false
       }
     }
@@ -63,10 +70,12 @@ view NameForm() {
   </form>
 }
 
-fn confirm_clearing() -> Bool {
-  listeners = wording.listeners(saved.form.strokes.size)
+pub fn confirm_clearing(survey: Survey) -> Bool {
+  claim if result { dialog.confirm returned true }
+
+  listeners = wording.listeners(survey.strokes.size)
   await dialog.confirm(
-    "Clear the survey of {saved.form.site}?",
+    "Clear the survey of {survey.site}?",
     detail: "This removes {listeners}, and every price and tick. Undo won’t bring them back.",
     accept: "Clear it",
     decline: "Keep it",

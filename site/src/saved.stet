@@ -1,19 +1,16 @@
 // What's kept in the browser. Other files read it here, and change it only through these functions.
-import json { Json }
 import storage
 import ./currency { Currency }
 import ./domain { Domain }
 import ./reach { Bill, Reach }
 import ./sample
+import ./sheet { Sheet }
 import ./survey { Price, Survey }
-
-data Saved { survey: Survey, currency: Currency = :usd, is_sample: Bool = false }
-Saved is Json
 
 // A walk round the office is hard to repeat, so it's kept where a killed browser won't lose it.
 live slot = storage.slot(
   "tally",
-  Saved { survey: sample.filled_in(), is_sample: true },
+  Sheet { survey: sample.filled_in(), is_sample: true },
   area: :unsent,
   on.outside_change: @undone = none,
 )
@@ -30,9 +27,6 @@ pub live bill = Bill.of(@form)
 
 // The row that Undo has just taken a stroke from, until the strokes change again.
 pub var undone: Text? = none
-
-// Whether starting over would lose anything that was entered on a form of one's own.
-pub fn has_work() -> Bool { not @is_sample and not @form.is_blank() }
 
 pub fn add_stroke(name: Domain) {
   @slot.change(it => it.survey.add_stroke(name))
@@ -58,9 +52,11 @@ pub fn respell(mistyped: Text, meant: Domain) {
 
 pub fn remove_if_empty(name: Text) { @slot.change(it => it.survey.remove_if_empty(name)) }
 
-pub fn start_over(site: Domain, prices_in: Currency) {
-  @slot.set(Saved { survey: Survey(site), currency: prices_in })
-  @undone = none
+// Returns false if that would lose work other than `agreed`. `form` then has that work.
+pub fn start_over(site: Domain, prices_in: Currency, agreed: Survey?) -> Bool {
+  has_started = @slot.change(it => it.start_over(site, prices_in, agreed))
+  if has_started { @undone = none }
+  has_started
 }
 
 pub fn switch_hands() { @left_handed.set(not @is_left_handed) }

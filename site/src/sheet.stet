@@ -1,0 +1,27 @@
+// A survey as it's saved, and the rules for replacing it.
+import json { Json }
+import ./currency { Currency }
+import ./domain { Domain }
+import ./survey { Survey }
+
+pub data Sheet { survey: Survey, currency: Currency = :usd, is_sample: Bool = false }
+pub Sheet is Json
+
+// `agreed` is the survey that got a yes. Returns false if any other work would be lost.
+pub fn Sheet.start_over(edit self, site: Domain, prices_in: Currency, agreed: Survey?) -> Bool {
+  spec was_blank = (old @survey).strokes.size == 0 and (old @survey).variants.size == 0
+  claim result == (was_blank or old @is_sample or agreed == old @survey)
+  claim if result {
+    @survey.site == site
+      and @survey.strokes.size == 0
+      and @survey.variants.size == 0
+      and @currency == prices_in
+      and not @is_sample
+  } else {
+    identical(self, old self)
+  }
+
+  if not @is_sample and not @survey.is_blank() and agreed != @survey { return false }
+  self = Sheet { survey: Survey(site), currency: prices_in }
+  true
+}
