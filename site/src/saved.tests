@@ -96,3 +96,11 @@ test "a slip closes if another tab takes its row away" {
   person.start_survey(other, "acme")
   expect one.count(role(:dialog)) == 0 and person.rows(one) == ["acme.com 0"]
 }
+
+test "a tap in a tab that slept on the sample adds no listener to a real survey" {
+  tab = open_tab("/")
+  theirs = `{"survey":{"site":"acme.com","variants":{},"strokes":["acme.com"]}}`
+  tab.store(:unsent, "tally", theirs, is_heard: false)
+  tab.click("Add a stroke to flourandtime.com")
+  expect person.rows(tab) == ["acme.com 1"]
+}
