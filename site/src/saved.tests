@@ -1,4 +1,4 @@
-import test_tabs { css, open_tab, role }
+import test_tabs { BrowserTab, css, open_tab, role }
 import ./person
 
 with test_tabs
@@ -33,20 +33,11 @@ test "a tap keeps a stroke that another tab has saved at the same moment" {
 }
 
 test "no other change loses a stroke that another tab has saved at the same moment" {
-  tab = open_tab("/")
-  ours =
-    `{"survey":{"site":"a.com","variants":{"b.com":{"price":5},"c.com":{}},"strokes":["b.com"]}}`
-  tab.store(:unsent, "tally", ours)
-  tab.type("Most to spend a year, in USD", "5")
-  control = each("Buy b.com", "Tick only these", "Save", "Remove this empty row", "Correct it")
-  if control is "Save" | "Remove this empty row" { tab.click("Price and owner of c.com") }
-  if control == "Correct it" {
-    tab.click("Price and owner of b.com")
-    tab.click("I mistyped this row")
-    tab.type("What they really spelled", "d")
-  }
-
-  tab.store(:unsent, "tally", ours.replace(`["b.com"]`, `["b.com","c.com"]`), is_heard: false)
+  control =
+    each("Add", "Buy b.com", "Tick only these", "Save", "Remove this empty row", "Correct it")
+  tab = ready_to_press(control)
+  theirs = shown_survey.replace(`["b.com"]`, `["b.com","c.com"]`)
+  tab.store(:unsent, "tally", theirs, is_heard: false)
   expect person.rows(tab).has("c.com 0")
   tab.click(control)
   tab.reload()
@@ -103,4 +94,55 @@ test "a tap in a tab that slept on the sample adds no listener to a real survey"
   tab.store(:unsent, "tally", theirs, is_heard: false)
   tab.click("Add a stroke to flourandtime.com")
   expect person.rows(tab) == ["acme.com 1"]
+}
+
+const shown_survey =
+  `{"survey":{"site":"a.com","variants":{"b.com":{"price":5},"c.com":{}},"strokes":["b.com"]}}`
+
+// Every control that changes `shown_survey`.
+const changing_controls: List<Text> = [
+  "Add a stroke to b.com",
+  "Add",
+  "Undo",
+  "Buy b.com",
+  "Tick only these",
+  "Save",
+  "Remove this empty row",
+  "Correct it",
+]
+
+fn ready_to_press(control: Str) -> BrowserTab {
+  tab = open_tab("/")
+  tab.store(:unsent, "tally", shown_survey)
+  match control {
+    "Add" => tab.type("New spelling", "d")
+    "Tick only these" => tab.type("Most to spend a year, in USD", "5")
+    "Save" | "Remove this empty row" => {
+      tab.click("Price and owner of c.com")
+      tab.type("Price a year, in USD", "7")
+      tab.click("Owned by someone else")
+    }
+    "Correct it" => {
+      tab.click("Price and owner of b.com")
+      tab.click("I mistyped this row")
+      tab.type("What they really spelled", "d")
+    }
+    else => {}
+  }
+
+  tab
+}
+
+test "no change that was meant for one survey is made to another" {
+  set_time_limit(2m)
+  control = changing_controls[each(0..changing_controls.size)]
+  tab = ready_to_press(control)
+  theirs = each(
+    shown_survey.replace("a.com", "z.com"),
+    shown_survey.replace(`]}}`, `]},"currency":"inr"}`),
+  )
+  tab.store(:unsent, "tally", theirs, is_heard: false)
+  tab.click(control)
+  expect tab.stored(:unsent, "tally") == theirs
+  expect tab.is_visible("That wasn’t recorded, since another tab has started a new survey.")
 }
