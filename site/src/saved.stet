@@ -1,5 +1,6 @@
 // What's kept in the browser. Other files read it here, and change it only through these functions.
 import storage
+import widgets/toasts
 import ./currency { Currency }
 import ./domain { Domain }
 import ./reach { Bill, Reach }
@@ -28,29 +29,44 @@ pub live bill = Bill.of(@form)
 // The row that Undo has just taken a stroke from, until the strokes change again.
 pub var undone: Text? = none
 
+// A tab that has been asleep may still show a survey that another tab has replaced. So every change
+// goes through here, and is made only to the survey that it was meant for.
+fn change<R: Owned>(make_change: pure fn(edit Survey) -> R) -> ignorable R? {
+  shown = @slot.value.heading()
+  outcome = @slot.change(it => {
+    if it.heading() == shown { some(make_change(edit it.survey)) } else { none }
+  })
+
+  if outcome is none {
+    toasts.show("That wasn’t recorded, since another tab has started a new survey.", kind: :error)
+  }
+
+  outcome
+}
+
 pub fn add_stroke(name: Domain) {
-  @slot.change(it => it.survey.add_stroke(name))
+  change(survey => survey.add_stroke(name))
   @undone = none
 }
 
-pub fn undo() { @undone = @slot.change(it => it.survey.undo()) }
+pub fn undo() { @undone = change(survey => survey.undo()) else none }
 
 pub fn set_ticked(name: Text, is_ticked: Bool) {
-  @slot.change(it => it.survey.set_ticked(name, is_ticked))
+  change(survey => survey.set_ticked(name, is_ticked))
 }
 
-pub fn tick_only(names: [Text]) { @slot.change(it => it.survey.tick_only(names)) }
+pub fn tick_only(names: [Text]) { change(survey => survey.tick_only(names)) }
 
 pub fn set_terms(name: Text, price: Price?, is_taken: Bool) {
-  @slot.change(it => it.survey.set_terms(name, price, is_taken))
+  change(survey => survey.set_terms(name, price, is_taken))
 }
 
 pub fn respell(mistyped: Text, meant: Domain) {
-  @slot.change(it => it.survey.respell(mistyped, meant))
+  change(survey => survey.respell(mistyped, meant))
   @undone = none
 }
 
-pub fn remove_if_empty(name: Text) { @slot.change(it => it.survey.remove_if_empty(name)) }
+pub fn remove_if_empty(name: Text) { change(survey => survey.remove_if_empty(name)) }
 
 // Returns false if that would lose work other than `agreed`. `form` then has that work.
 pub fn start_over(site: Domain, prices_in: Currency, agreed: Survey?) -> Bool {

@@ -7,6 +7,9 @@ import ./survey { Survey }
 pub data Sheet { survey: Survey, currency: Currency = :usd, is_sample: Bool = false }
 pub Sheet is Json
 
+// What tells one survey from the next. Only starting over changes it.
+pub fn Sheet.heading(self) -> (Text, Currency, Bool) { (@survey.site, @currency, @is_sample) }
+
 // `agreed` is the survey that got a yes. Returns false if any other work would be lost.
 pub fn Sheet.start_over(edit self, site: Domain, prices_in: Currency, agreed: Survey?) -> Bool {
   spec was_blank = (old @survey).strokes.size == 0 and (old @survey).variants.size == 0
