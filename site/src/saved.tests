@@ -146,3 +146,21 @@ test "no change that was meant for one survey is made to another" {
   expect tab.stored(:unsent, "tally") == theirs
   expect tab.is_visible("That wasn’t recorded, since another tab has started a new survey.")
 }
+
+// As a later version of the page might save it.
+const unreadable_survey =
+  `{"survey":{"site":"a.com","variants":{},"strokes":["a.com"]},"currency":"nzd"}`
+
+test "a survey that can't be read is cleared only after a yes" {
+  tab = open_tab("/")
+  tab.store(:unsent, "tally", unreadable_survey, is_heard: each(true, false))
+  person.start_survey(tab, "other")
+  expect tab.stored(:unsent, "tally") == unreadable_survey
+  tab.click("Keep it")
+  expect tab.stored(:unsent, "tally") == unreadable_survey
+  tab.click("Start")
+  expect tab.is_visible("Clear the survey that couldn’t be read?")
+  tab.click("Clear it")
+  tab.reload()
+  expect person.rows(tab) == ["other.com 0"] and tab.count(css(".unreadable")) == 0
+}
