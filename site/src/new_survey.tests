@@ -81,6 +81,7 @@ const saved_work: List<Text> = [
   `{"survey":{"site":"a.com","variants":{"c.com":{"price":5}},"strokes":[]}}`,
   `{"survey":{"site":"a.com","variants":{"c.com":{"price":5}},"strokes":["c.com"]}}`,
   `{"survey":{"site":"b.com","variants":{"c.com":{"price":5}},"strokes":["c.com"]}}`,
+  `{"survey":{"site":"b.com","variants":{"c.com":{"price":"unreadable"}},"strokes":["c.com"]}}`,
 ]
 
 test "whatever another tab saves, and whenever, it's kept until a later question gets a yes" {

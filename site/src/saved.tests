@@ -164,3 +164,17 @@ test "a survey that can't be read is cleared only after a yes" {
   tab.reload()
   expect person.rows(tab) == ["other.com 0"] and tab.count(css(".unreadable")) == 0
 }
+
+test "no change replaces a survey that can't be read" {
+  control = changing_controls[each(0..changing_controls.size)]
+  tab = ready_to_press(control)
+  tab.store(:unsent, "tally", unreadable_survey, is_heard: false)
+  tab.click(control)
+  tab.reload()
+  for on_sample in ["Add a stroke to flourandtime.com", "Buy flournthyme.com", "Undo"] {
+    tab.click(on_sample)
+  }
+
+  expect tab.stored(:unsent, "tally") == unreadable_survey
+  expect tab.count(css(".unreadable")) == 1 and not tab.is_checked("Buy flournthyme.com")
+}
