@@ -48,7 +48,8 @@ of phones, and not on a real phone.
 **Checked as it runs.** A name's form is checked on every call: when it's typed, and again before it
 gets a stroke or a row. A typed name that failed would be refused, and it's only tested that none
 does. A saved survey is checked whenever it's read. One with a name such as `WWW.Acme.com`, or a
-listener in no row, is reported as unreadable.
+listener in no row, is reported as unreadable. Nothing is then recorded until you agree to clear it,
+which is only tested.
 
 **Where the proofs stop.** They cover calls that return, so they don't rule out a panic. The last
 rule's proof covers the page's handlers, and relies on Stet's experimental model of a page. The rest

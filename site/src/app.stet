@@ -49,7 +49,7 @@ view Masthead() {
     }
     if saved.is_unreadable {
       <p class="problem unreadable" role="alert">
-        "Your saved survey couldn’t be read, so this is the sample."
+        "Your saved survey couldn’t be read. Reload the page to try again, or start a new one."
       </p>
     }
   </header>

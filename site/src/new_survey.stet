@@ -5,7 +5,6 @@ import ./domain
 import ./name_field { NameField }
 import ./saved
 import ./slip { Slip }
-import ./survey { Survey }
 import ./wording
 
 var is_open = false
@@ -33,7 +32,7 @@ view NameForm() {
         // Another tab may save more while the question is up, and that needs a yes of its own.
         var has_started = saved.start_over(site, @prices_in, none)
         while not has_started {
-          at_stake = copy saved.form
+          at_stake = copy saved.work
           if not await confirm_clearing(at_stake) { return }
           has_started = saved.start_over(site, @prices_in, at_stake)
         }
@@ -70,12 +69,16 @@ view NameForm() {
   </form>
 }
 
-pub fn confirm_clearing(survey: Survey) -> Bool {
+pub fn confirm_clearing(work: saved.Work) -> Bool {
   claim if result { dialog.confirm returned true }
 
-  listeners = wording.listeners(survey.strokes.size)
+  (which, listeners): (Text, Text) = match work {
+    :readable(survey) => ("of {survey.site}", wording.listeners(survey.strokes.size))
+    :unreadable => ("that couldn’t be read", "its listeners")
+  }
+
   await dialog.confirm(
-    "Clear the survey of {survey.site}?",
+    "Clear the survey {which}?",
     detail: "This removes {listeners}, and every price and tick. Undo won’t bring them back.",
     accept: "Clear it",
     decline: "Keep it",

@@ -19,12 +19,18 @@ live slot = storage.slot(
 live left_handed = storage.slot("left-handed", false)
 
 pub live is_left_handed = @left_handed.value
-pub live is_unreadable = @slot.is_unreadable
 pub live is_sample = @slot.value.is_sample
 pub live form = @slot.value.survey
 pub live currency = @slot.value.currency
 pub live split = Reach.of(@form)
 pub live bill = Bill.of(@form)
+
+// Whether `form` only stands in for what's saved. After a failed save, it's this tab's own work.
+pub live is_unreadable = @slot.is_unreadable and not @slot.has_failed
+
+// What starting over would clear.
+pub type Work = readable(Survey) | unreadable
+pub live work: Work = if @is_unreadable { :unreadable } else { :readable(@form) }
 
 // The row that Undo has just taken a stroke from, until the strokes change again.
 pub var undone: Text? = none
@@ -33,6 +39,12 @@ pub var undone: Text? = none
 // goes through here, and is made only to the survey that it was meant for.
 fn change<R: Owned>(make_change: pure fn(edit Survey) -> R) -> ignorable R? {
   shown = @slot.value.heading()
+  @slot.read_again()
+  if @is_unreadable {
+    toasts.show("That wasn’t recorded, since it would replace your saved survey.", kind: :error)
+    return none
+  }
+
   outcome = @slot.change(it => {
     if it.heading() == shown { some(make_change(edit it.survey)) } else { none }
   })
@@ -68,9 +80,14 @@ pub fn respell(mistyped: Text, meant: Domain) {
 
 pub fn remove_if_empty(name: Text) { change(survey => survey.remove_if_empty(name)) }
 
-// Returns false if that would lose work other than `agreed`. `form` then has that work.
-pub fn start_over(site: Domain, prices_in: Currency, agreed: Survey?) -> Bool {
-  has_started = @slot.change(it => it.start_over(site, prices_in, agreed))
+// Returns false if that would lose anything other than `agreed`. `work` then says what.
+pub fn start_over(site: Domain, prices_in: Currency, agreed: Work?) -> Bool {
+  @slot.read_again()
+  is_agreed = agreed == @work
+  if @is_unreadable and not is_agreed { return false }
+
+  agreed_survey = if is_agreed { some(copy @form) } else { none }
+  has_started = @slot.change(it => it.start_over(site, prices_in, agreed_survey))
   if has_started { @undone = none }
   has_started
 }

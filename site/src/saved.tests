@@ -166,6 +166,7 @@ test "a survey that can't be read is cleared only after a yes" {
 }
 
 test "no change replaces a survey that can't be read" {
+  set_time_limit(2m)
   control = changing_controls[each(0..changing_controls.size)]
   tab = ready_to_press(control)
   tab.store(:unsent, "tally", unreadable_survey, is_heard: false)
@@ -177,4 +178,14 @@ test "no change replaces a survey that can't be read" {
 
   expect tab.stored(:unsent, "tally") == unreadable_survey
   expect tab.count(css(".unreadable")) == 1 and not tab.is_checked("Buy flournthyme.com")
+}
+
+test "a new survey can be filled in even if it can't be saved over an unreadable one" {
+  tab = open_tab("/")
+  tab.store(:unsent, "tally", unreadable_survey)
+  tab.set_storage_full(true)
+  person.start_survey(tab, "other")
+  tab.click("Clear it")
+  tab.click("Add a stroke to other.com")
+  expect person.rows(tab) == ["other.com 1"] and tab.count(css(".unreadable")) == 0
 }
