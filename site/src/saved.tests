@@ -189,3 +189,12 @@ test "a new survey can be filled in even if it can't be saved over an unreadable
   tab.click("Add a stroke to other.com")
   expect person.rows(tab) == ["other.com 1"] and tab.count(css(".unreadable")) == 0
 }
+
+test "a reload asks first if it would lose strokes that couldn't be saved" {
+  tab = open_tab("/")
+  person.start_survey(tab, "acme")
+  tab.set_storage_full(true)
+  tab.click("Add a stroke to acme.com")
+  tab.reload()
+  expect tab.browser_messages() == ["Leave site?"]
+}
