@@ -198,3 +198,22 @@ test "a reload asks first if it would lose strokes that couldn't be saved" {
   tab.reload()
   expect tab.browser_messages() == ["Leave site?"]
 }
+
+test "after any change that can't be saved, the foot says so until a save has worked" {
+  set_time_limit(2m)
+  control = changing_controls[each(0..changing_controls.size)]
+  tab = ready_to_press(control)
+  tab.set_storage_full(true)
+  for pressed in [control, "Add a stroke to a.com"] {
+    tab.click(pressed)
+    expect tab.has_text(css(".foot"), "isn’t saved")
+  }
+
+  tab.set_storage_full(false)
+  tab.click("Add a stroke to a.com")
+  expect not tab.has_text(css(".foot"), "isn’t saved")
+  before = (person.rows(tab), person.fees(tab), person.totals(tab))
+  tab.reload()
+  expect (person.rows(tab), person.fees(tab), person.totals(tab)) == before
+  expect tab.browser_messages() == []
+}
