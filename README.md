@@ -74,6 +74,8 @@ checked by eye alone, and nothing tests that Print opens the print dialog.
 - Prices go up to 1,000,000, in the currency that was chosen when the survey began.
 - There's one survey at a time. Starting another asks first, unless it replaces the sample or a
   blank form.
+- Tabs share the survey. A tap on one that another tab has since replaced is refused.
+- If a save fails, the foot says so until one works, and the browser asks before you leave.
 - The page looks nothing up. Prices and owners are what you enter.
 
 ## The code

@@ -55,6 +55,8 @@ h1 { margin: 0; font-size: clamp(1.125rem, 6vw, 1.75rem); font-weight: 700 }
   box-shadow: 0 -0.25rem 0.75rem #0002;
 }
 
+.unsaved { grid-column: 1 / -1; order: -2; padding: 0.375rem var(--margin) 0; font-size: 0.8125rem }
+
 .findings { margin-top: 1.5rem }
 
 /* Back at a desk, the findings lie beside the tally. */
@@ -83,5 +85,5 @@ h1 { margin: 0; font-size: clamp(1.125rem, 6vw, 1.75rem); font-weight: 700 }
   }
 
   .foot { position: static; box-shadow: none; break-inside: avoid }
-  .sample button { display: none }
+  .sample button, .unsaved { display: none }
 }

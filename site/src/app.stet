@@ -23,6 +23,11 @@ view Page() {
       <div class="findings"><Verdict/><Planner/></div>
     </div>
     <footer class="foot">
+      if saved.is_unsaved {
+        <p class="problem unsaved" role="alert">
+          "Your latest work isn’t saved on this device. Copy a summary before you leave."
+        </p>
+      }
       <Totals/>
       <Entry/>
     </footer>

@@ -1,4 +1,5 @@
 // What's kept in the browser. Other files read it here, and change it only through these functions.
+import router
 import storage
 import widgets/toasts
 import ./currency { Currency }
@@ -13,12 +14,14 @@ live slot = storage.slot(
   "tally",
   Sheet { survey: sample.filled_in(), is_sample: true },
   area: :unsent,
+  shows_notice: false,
   on.outside_change: @undone = none,
 )
 
 live left_handed = storage.slot("left-handed", false)
 
 pub live is_left_handed = @left_handed.value
+pub live is_unsaved = @slot.has_failed
 pub live is_sample = @slot.value.is_sample
 pub live form = @slot.value.survey
 pub live currency = @slot.value.currency
@@ -26,7 +29,7 @@ pub live split = Reach.of(@form)
 pub live bill = Bill.of(@form)
 
 // Whether `form` only stands in for what's saved. After a failed save, it's this tab's own work.
-pub live is_unreadable = @slot.is_unreadable and not @slot.has_failed
+pub live is_unreadable = @slot.is_unreadable and not @is_unsaved
 
 // What starting over would clear.
 pub type Work = readable(Survey) | unreadable
@@ -34,6 +37,12 @@ pub live work: Work = if @is_unreadable { :unreadable } else { :readable(@form) 
 
 // The row that Undo has just taken a stroke from, until the strokes change again.
 pub var undone: Text? = none
+
+task guard_unsaved_work {
+  run while @is_unsaved
+
+  await router.ask_before_leaving("Your latest work isn’t saved. Leave anyway?")
+}
 
 // A tab that has been asleep may still show a survey that another tab has replaced. So every change
 // goes through here, and is made only to the survey that it was meant for.
