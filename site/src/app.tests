@@ -30,3 +30,12 @@ test "a long name and a high price fit a small phone, with targets that a thumb 
     expect box.width >= 44.0 and box.height >= 44.0
   }
 }
+
+test "a notice leaves the foot's controls clear" {
+  tab = open_tab("/")
+  tab.resize(390, 760)
+  tab.type("Most to spend a year, in USD", "$50")
+  tab.press("tab")
+  (dismiss, entry) = (tab.bounding_box("Dismiss"), tab.bounding_box(css(".entry")))
+  expect 0.0 <= dismiss.y and dismiss.y + dismiss.height <= entry.y
+}
