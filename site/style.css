@@ -39,7 +39,7 @@ html, body {
 /* Two quick taps are two listeners, and not a zoom. */
 button { touch-action: manipulation }
 
-button:not(.plain, .link, .primary, .danger, [role], table *, .toast *) {
+:where(.paper) button:not(.plain, .link, .primary, .danger, [role], table *, .toast *) {
   border: 1px solid var(--print);
   background: var(--paper);
 }

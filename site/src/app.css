@@ -55,7 +55,13 @@ h1 { margin: 0; font-size: clamp(1.125rem, 6vw, 1.75rem); font-weight: 700 }
   box-shadow: 0 -0.25rem 0.75rem #0002;
 }
 
-.unsaved { grid-column: 1 / -1; order: -2; padding: 0.375rem var(--margin) 0; font-size: 0.8125rem }
+/* Messages go at the top of the foot, where they cover none of its controls. */
+.unsaved, .notices {
+  grid-column: 1 / -1;
+  order: -2;
+  margin: 0.375rem var(--margin) 0;
+  font-size: 0.8125rem;
+}
 
 .findings { margin-top: 1.5rem }
 
@@ -85,5 +91,5 @@ h1 { margin: 0; font-size: clamp(1.125rem, 6vw, 1.75rem); font-weight: 700 }
   }
 
   .foot { position: static; box-shadow: none; break-inside: avoid }
-  .sample button, .unsaved { display: none }
+  .sample button, .unsaved, .notices { display: none }
 }

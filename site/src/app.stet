@@ -1,3 +1,4 @@
+import notices { Notices }
 import site
 import widgets/dialog
 import widgets/toasts
@@ -23,6 +24,8 @@ view Page() {
       <div class="findings"><Verdict/><Planner/></div>
     </div>
     <footer class="foot">
+      <Notices class="problem notices"/>
+      <Notices status class="problem notices"/>
       if saved.is_unsaved {
         <p class="problem unsaved" role="alert">
           "Your latest work isn’t saved on this device. Copy a summary before you leave."
