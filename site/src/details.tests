@@ -65,3 +65,15 @@ test "Save stays in view when the keyboard takes half the screen" {
   (save, paper) = (tab.bounding_box("Save"), tab.bounding_box(role(:dialog)))
   expect save.y + save.height <= paper.y + paper.height
 }
+
+test "saving a price keeps an owner that another tab marked while the slip was open" {
+  (one, other) = (open_tab("/"), open_tab("/"))
+  one.click("Price and owner of flourandtime.com")
+  for control in ["Price and owner of flourandtime.com", "Owned by someone else", "Save"] {
+    other.click(control)
+  }
+
+  one.type("Price a year, in USD", "15")
+  one.click("Save")
+  expect fees(one)[1] == "Taken" and one.is_disabled("Buy flourandtime.com")
+}
