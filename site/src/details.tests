@@ -77,3 +77,32 @@ test "saving a price keeps an owner that another tab marked while the slip was o
   one.click("Save")
   expect fees(one)[1] == "Taken" and one.is_disabled("Buy flourandtime.com")
 }
+
+fn saved_row(price: Int, is_taken: Bool) -> Text {
+  `{"survey":{"site":"a.com","variants":{"b.com":{"price":PRICE,"mark":"MARK"}},"strokes":[]}}`
+    .replace("PRICE", "{price}")
+    .replace("MARK", if is_taken { "taken" } else { "open" })
+}
+
+type Editor = nobody | this_tab | other_tab | both_tabs
+
+test "Save writes the fields that were changed on the slip, and leaves the others as they now are" {
+  set_time_limit(2m)
+  (price_by, owner_by) = (Editor.all[each(0..4)], Editor.all[each(0..4)])
+  was_taken = each(false, true)
+  tab = open_tab("/")
+  tab.store(:unsent, "tally", saved_row(5, was_taken))
+  tab.click("Price and owner of b.com")
+
+  their_price = if price_by is :other_tab | :both_tabs { 6 } else { 5 }
+  their_owner = was_taken != (owner_by is :other_tab | :both_tabs)
+  tab.store(:unsent, "tally", saved_row(their_price, their_owner))
+  if price_by is :this_tab | :both_tabs { tab.type("Price a year, in USD", "7") }
+  if owner_by is :this_tab | :both_tabs { tab.click("Owned by someone else") }
+  tab.click("Save")
+
+  tab.click("Price and owner of b.com")
+  price = if price_by is :this_tab | :both_tabs { 7 } else { their_price }
+  expect tab.value("Price a year, in USD") == "{price}.00"
+  expect tab.is_checked("Owned by someone else") == (was_taken != (owner_by != :nobody))
+}
