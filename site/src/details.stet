@@ -2,7 +2,7 @@
 import ./respell { RespellForm }
 import ./saved
 import ./slip { Slip }
-import ./survey { Price, Variant }
+import ./survey { Variant }
 
 pub view Details(name: Text, variant: Variant, on.close) {
   var is_respelling = false
@@ -26,11 +26,12 @@ pub view Details(name: Text, variant: Variant, on.close) {
 }
 
 view TermsForm(name: Text, variant: Variant, on.close) {
-  var price: Price? = variant.price
-  var is_taken = variant.mark == :taken
+  // This is a var so that it stays as it was when the slip opened.
+  var shown = saved.Terms { price: variant.price, is_taken: variant.mark == :taken }
+  var entered = @shown
 
   fn save() {
-    saved.set_terms(name, @price, @is_taken)
+    saved.amend_terms(name, @shown, @entered)
     on.close()
   }
 
@@ -43,10 +44,10 @@ view TermsForm(name: Text, variant: Variant, on.close) {
         autofocus
         autocomplete="off"
         placeholder="Not known"
-        value={edit @price}
+        value={edit @entered.price}
       />
     </label>
-    <label><input type="checkbox" checked={edit @is_taken}/>"Owned by someone else"</label>
+    <label><input type="checkbox" checked={edit @entered.is_taken}/>"Owned by someone else"</label>
     <small class="aside">"Someone else’s name never counts as reaching the site."</small>
     <footer>
       <button type="button" on.click={on.close()}>"Cancel"</button>

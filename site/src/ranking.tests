@@ -4,9 +4,9 @@ test "ties go to the larger crowd, and unpriced names come last" {
   var survey = tallied([
     ("rare.com", 1), ("common.com", 9), ("small.com", 1), ("large.com", 3), ("free.com", 1),
   ])
-  survey.set_terms("small.com", 10, false)
-  survey.set_terms("large.com", 30, false)
-  survey.set_terms("free.com", 0, false)
+  survey.set_price("small.com", 10)
+  survey.set_price("large.com", 30)
+  survey.set_price("free.com", 0)
   expect steps(survey).map(step => step.offer.name)
     == ["free.com", "large.com", "small.com", "common.com", "rare.com"]
   expect steps(survey).map(step => step.percent_reached) == [7, 27, 33, 93, 100]
@@ -14,14 +14,15 @@ test "ties go to the larger crowd, and unpriced names come last" {
 
 test "rates that round to the same cent are still told apart" {
   var survey = tallied([("dearer.com", 3), ("cheaper.com", 1)])
-  survey.set_terms("dearer.com", 10, false)
-  survey.set_terms("cheaper.com", 3.33, false)
+  survey.set_price("dearer.com", 10)
+  survey.set_price("cheaper.com", 3.33)
   expect steps(survey)[0].offer.name == "cheaper.com"
 }
 
 test "a taken name and an empty row aren't on offer" {
   var survey = tallied([("taken.com", 5), ("undone.com", 1)])
-  survey.set_terms("taken.com", 1, true)
+  survey.set_price("taken.com", 1)
+  survey.set_taken("taken.com", true)
   _ = survey.undo()
   expect steps(survey).is_empty()
 }

@@ -3,9 +3,10 @@ import ./helpers { tallied }
 test "listeners are split by their row's mark, and only ticked names are billed" {
   var survey = tallied([("acme.com", 1), ("a.com", 2), ("b.com", 4), ("c.com", 8), ("d.com", 16)])
   for name in ["a.com", "b.com", "c.com"] { survey.set_ticked(name, true) }
-  survey.set_terms("a.com", 10.25, false)
-  survey.set_terms("c.com", 500, true)
-  survey.set_terms("d.com", 30, false)
+  survey.set_price("a.com", 10.25)
+  survey.set_price("c.com", 500)
+  survey.set_taken("c.com", true)
+  survey.set_price("d.com", 30)
   expect Reach.of(survey) == Reach { right: 1, caught: 6, lost: 16, elsewhere: 8 }
   expect Bill.of(survey) == Bill { names: 2, unpriced: 1, total: 10.25 }
 }

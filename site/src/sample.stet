@@ -15,10 +15,10 @@ pub fn filled_in() -> Survey {
     for _ in 0..count { sample.add_stroke(name) }
   }
 
-  sample.set_terms("flowerandtime.com", 45, false)
-  sample.set_terms("flourandtime.com", 12, false)
-  sample.set_terms("flowerandthyme.com", none, true)
-  sample.set_terms("flournthyme.com", 9.50, false)
+  sample.set_price("flowerandtime.com", 45)
+  sample.set_price("flourandtime.com", 12)
+  sample.set_taken("flowerandthyme.com", true)
+  sample.set_price("flournthyme.com", 9.50)
   sample.set_ticked("flourandtime.com", true)
   sample
 }

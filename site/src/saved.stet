@@ -78,8 +78,15 @@ pub fn set_ticked(name: Text, is_ticked: Bool) {
 
 pub fn tick_only(names: [Text]) { change(survey => survey.tick_only(names)) }
 
-pub fn set_terms(name: Text, price: Price?, is_taken: Bool) {
-  change(survey => survey.set_terms(name, price, is_taken))
+// What the registrar says of a name.
+pub data Terms { price: Price?, is_taken: Bool }
+
+// Saves only what differs from `shown`, since another tab may have changed the rest.
+pub fn amend_terms(name: Text, shown: Terms, entered: Terms) {
+  change(survey => {
+    if entered.price != shown.price { survey.set_price(name, entered.price) }
+    if entered.is_taken != shown.is_taken { survey.set_taken(name, entered.is_taken) }
+  })
 }
 
 pub fn respell(mistyped: Text, meant: Domain) {

@@ -99,15 +99,22 @@ pub fn Survey.tick_only(edit self, names: [Text]) {
   }
 }
 
-// Records what the registrar says of a name. Marking it as taken removes its tick.
-pub fn Survey.set_terms(edit self, name: Str, price: Price?, is_taken: Bool) {
+pub fn Survey.set_price(edit self, name: Str, price: Price?) {
+  claim differs_only_at(self, old self, name)
+  claim @variants.get(name)?.mark == (old @variants).get(name)?.mark
+  claim if @variants.get(name) is some(variant) { variant.price == price }
+
+  if edit @variants.get(name) is some(variant) { variant.price = price }
+}
+
+// Marking a name as taken removes its tick.
+pub fn Survey.set_taken(edit self, name: Str, is_taken: Bool) {
   claim differs_only_at(self, old self, name)
   claim @is_marked(name, :taken) == (is_taken and @variants.has(name))
   claim @is_marked(name, :ticked) == (old @is_marked(name, :ticked) and not is_taken)
-  claim if @variants.get(name) is some(variant) { variant.price == price }
+  claim @variants.get(name)?.price == (old @variants).get(name)?.price
 
   if edit @variants.get(name) is some(variant) {
-    variant.price = price
     if is_taken { variant.mark = :taken } else if variant.mark == :taken { variant.mark = :open }
   }
 }

@@ -8,7 +8,7 @@ test "a spelling gets one row, however often it's heard" {
 
 test "undoing a row's only stroke keeps its price and tick" {
   var survey = tallied([("akme.com", 1)])
-  survey.set_terms("akme.com", 12.50, false)
+  survey.set_price("akme.com", 12.50)
   survey.set_ticked("akme.com", true)
   expect survey.undo() == "akme.com"
   expect survey.undo() is none
@@ -18,10 +18,10 @@ test "undoing a row's only stroke keeps its price and tick" {
 test "a taken name loses its tick, and can't get another" {
   var survey = tallied([("akme.com", 1)])
   survey.set_ticked("akme.com", true)
-  survey.set_terms("akme.com", none, true)
+  survey.set_taken("akme.com", true)
   survey.set_ticked("akme.com", each(true, false))
   expect survey.is_marked("akme.com", :taken)
-  survey.set_terms("akme.com", none, false)
+  survey.set_taken("akme.com", false)
   expect survey.is_marked("akme.com", :open)
 }
 
