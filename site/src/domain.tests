@@ -82,3 +82,7 @@ test "any text is refused, or read as a name that finds its own row" (typed: Tex
 test "a paste with a very long lead is still read" {
   expect parse(each(" ", "www.").repeat(100_000) + "acme", "com") == named("acme.com")
 }
+
+test "a slash in a spelling doesn't cut it short" {
+  expect parse(each("24/7 plumbing", "24/7plumbing.com"), "com") == :refused(:bad_character('/'))
+}
