@@ -86,3 +86,16 @@ test "a paste with a very long lead is still read" {
 test "a slash in a spelling doesn't cut it short" {
   expect parse(each("24/7 plumbing", "24/7plumbing.com"), "com") == :refused(:bad_character('/'))
 }
+
+test "a name that's accepted has every letter and digit that was typed before its ending" {
+  (lead, ending) = (each("", "www.", "https://www.", "w w w . "), each("", ".com", ".com/about"))
+  for code in 0..0x180 {
+    for start in ["24", "24."] {
+      if parse("{lead}{start}{Char(u32(code))}7{ending}", "com") is :name(name) {
+        expect name.starts_with("24") and name.has('7')
+      }
+    }
+  }
+
+  expect parse("{lead}24-7{ending}", "com") == named("24-7.com")
+}
