@@ -65,8 +65,8 @@ checked by eye alone, and nothing tests that Print opens the print dialog.
 ## Other things that you'll notice
 
 - A spelling with no ending gets the site's, and a site with none gets .com. Spaces, `https://`, a
-  path and a final dot are dropped. What can't be a domain, such as `salt&pepper`, is refused, so
-  ask the listener what they'd type instead.
+  path after an ending and a final dot are dropped. What can't be a domain, such as `salt&pepper` or
+  `24/7plumbing`, is refused, so ask the listener what they'd type instead.
 - Rows stay in the order that they were first heard, so that your thumb can learn them.
 - A row that Undo empties stays, with its price and tick. Tap its price to remove it.
 - Correcting a row moves its strokes, but not its price or marks, which were about another name.

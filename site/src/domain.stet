@@ -97,11 +97,18 @@ fn tidy(text: Str) -> Text {
   words = unicode.words(text)
   start = words.find_where(word => fold(word) != "www") else words.size
   address = words[start..].join(" ")
-  host = fold(without_lead(address).cut('/').0.replace(" ", ""))
+  (before_slash, after_slash) = without_lead(address).cut('/')
+  host = fold(before_slash.replace(" ", ""))
 
   // Closing up the spaces can bring another www to the front, as in "w w w . acme".
-  name = without_lead(host)
-  name.strip_suffix(".") else name
+  name = without_lead(host).trim_suffix(".")
+
+  // A path comes after an ending. In "24/7 plumbing" the slash is part of the spelling.
+  if after_slash is some(rest) and rest != "" and not name.has('.') {
+    "{name}/{rest}"
+  } else {
+    name
+  }
 }
 
 // Gives letters outside ASCII one form, whatever their case.
