@@ -99,3 +99,7 @@ test "a name that's accepted has every letter and digit that was typed before it
 
   expect parse("{lead}24-7{ending}", "com") == named("24-7.com")
 }
+
+test "a www is dropped when two spaces come before its dot" {
+  expect parse("www  .acme", "com") == named("acme.com")
+}
