@@ -103,3 +103,14 @@ test "a name that's accepted has every letter and digit that was typed before it
 test "a www is dropped when two spaces come before its dot" {
   expect parse("www  .acme", "com") == named("acme.com")
 }
+
+test "a leading www is dropped, whatever spaces stand round it and its dot" {
+  gaps = ["", " ", "  ", "\t", " \u{a0}", "\u{3000} "]
+  (lead, www) = (each("", " ", "\t", "https://"), each("www", "WWW", "ＷＷＷ"))
+  for before in gaps {
+    for after in gaps {
+      expect parse("{lead}{www}{before}.{after}acme", "com") == named("acme.com")
+      expect parse("{lead}{www}{before} {after}acme", "com") == named("acme.com")
+    }
+  }
+}
