@@ -84,8 +84,10 @@ spec fn after_every_lead(text: Str) -> Str {
 
 fn after_one_lead(text: Str) -> Str? {
   if text.strip_prefix("www.") is some(rest) { return rest }
-  if text.strip_prefix("www .") is some(rest) { return rest }
-  if text.strip_prefix("www ") is some(rest) { return rest }
+  if text.strip_prefix("www ") is some(rest) {
+    return unicode.trim(rest).strip_prefix(".") else rest
+  }
+
   if text.strip_prefix("https://") is some(rest) { return rest }
   if text.strip_prefix("http://") is some(rest) { return rest }
   text.strip_prefix(" ")
@@ -94,9 +96,8 @@ fn after_one_lead(text: Str) -> Str? {
 // Drops a path, and the spaces and the full stop that a phone's keyboard slips in.
 fn tidy(text: Str) -> Text {
   // Pasted text can have any kind of space after its www, and some keyboards type wide letters.
-  words = unicode.words(text)
-  start = words.find_where(word => fold(word) != "www") else words.size
-  address = words[start..].join(" ")
+  address =
+    unicode.words(text).map(word => if fold(word) == "www" { "www" } else { word }).join(" ")
   (before_slash, after_slash) = without_lead(address).cut('/')
   host = fold(before_slash.replace(" ", ""))
 
