@@ -106,3 +106,15 @@ test "Save writes the fields that were changed on the slip, and leaves the other
   expect tab.value("Price a year, in USD") == "{price}.00"
   expect tab.is_checked("Owned by someone else") == (was_taken != (owner_by != :nobody))
 }
+
+test "a tap beside the slip, as to put the keyboard away, keeps what was entered" {
+  tab = open_tab("/")
+  tab.resize(390, 760)
+  tab.click("Price and owner of flourandtime.com")
+  tab.type("Price a year, in USD", "15")
+  wait(1s)
+  tab.finger_down(css("dialog"), 100.0, -100.0)
+  tab.finger_up()
+  tab.click("Save")
+  expect fees(tab)[1] == "$15"
+}
