@@ -37,3 +37,15 @@ test "a long ranking goes on over the page" {
   tab.click("Next page")
   expect tab.texts(css(".offer, table b")) == ["acme26.com", "100%"]
 }
+
+test "a printed ranking has every name" {
+  tab = open_tab("/")
+  count = each(26, 120)
+  names = List.filled_by(count, n => "a{n}.com")
+  variants = names.map(name => "\"{name}\":\{}").join(",")
+  strokes = names.map(name => "\"{name}\"").join(",")
+  text = `{"survey":{"site":"a.com","variants":{VARIANTS},"strokes":[STROKES]}}`
+  tab.store(:unsent, "tally", text.replace("VARIANTS", variants).replace("STROKES", strokes))
+  tab.set_printing(true)
+  expect tab.texts(css(".offer")) == names and tab.texts(css("table b")).last() == "100%"
+}
