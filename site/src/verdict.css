@@ -48,7 +48,6 @@ b { color: var(--pen); font-size: 1.125rem }
 
 .gauge span { background: var(--pen) }
 
-.pages { padding: 0.5rem var(--margin) 0 }
 .ceiling { padding-bottom: 0; color: var(--red-pen) }
 
 @media (max-width: 22.4rem) {

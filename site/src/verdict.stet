@@ -30,7 +30,10 @@ view Ranking(steps: List<Step>) {
     data_table.column("cost", "Total fee", sortable: false),
     data_table.column("percent_reached", "Reach", sortable: false),
   ]
-  live table = data_table.table(steps, step => step.offer.name, @columns)
+
+  // One page holds every name, since paper has no button for the next.
+  live query = data_table.Query { page_size: steps.size }
+  live table = data_table.table(steps, step => step.offer.name, @columns, @query)
 
   <data_table.Table table={@table} label="Names by value" cards={false} class="ranking">
     view cell(step, field) {
@@ -48,9 +51,6 @@ view Ranking(steps: List<Step>) {
       }
     }
   </data_table.Table>
-  if @table.page_count > 1 {
-    <div class="pages"><data_table.Footer table={@table}/></div>
-  }
 }
 
 view Share(percent: Int) {

@@ -30,12 +30,11 @@ test "a blank form has nothing to rank" {
   expect tab.has_text(css("main"), "There’s nothing to buy yet.")
 }
 
-test "a long ranking goes on over the page" {
+test "a ranking stays on one page as it grows" {
   tab = open_tab("/")
   person.start_survey(tab, "acme")
   for n in 1..=26 { person.enter(tab, "acme{n}") }
-  tab.click("Next page")
-  expect tab.texts(css(".offer, table b")) == ["acme26.com", "100%"]
+  expect tab.texts(css(".offer, table b"))[50..] == ["acme26.com", "100%"]
 }
 
 test "a printed ranking has every name" {
