@@ -39,3 +39,12 @@ test "a notice leaves the foot's controls clear" {
   (dismiss, entry) = (tab.bounding_box("Dismiss"), tab.bounding_box(css(".entry")))
   expect 0.0 <= dismiss.y and dismiss.y + dismiss.height <= entry.y
 }
+
+test "Tab doesn't leave Tick only these behind the foot" {
+  tab = open_tab("/")
+  tab.resize(800, 1100)
+  tab.type("Most to spend a year, in USD", "55")
+  tab.press("tab")
+  expect tab.is_focused("Tick only these")
+  expect not tab.bounding_box("Tick only these").overlaps(tab.bounding_box(css(".foot")))
+}
