@@ -48,3 +48,16 @@ test "Tab doesn't leave Tick only these behind the foot" {
   expect tab.is_focused("Tick only these")
   expect not tab.bounding_box("Tick only these").overlaps(tab.bounding_box(css(".foot")))
 }
+
+test "every control that Tab reaches is brought clear of the foot" {
+  set_time_limit(2m)
+  tab = open_tab("/")
+  (width, height) = each((390, 760), (390, 1000), (800, 1100), (1280, 680))
+  tab.resize(width, height)
+  tab.type("Most to spend a year, in USD", "55")
+  tab.focus("Start your own")
+  while not tab.is_focused("More") {
+    expect not tab.bounding_box(css(":focus")).overlaps(tab.bounding_box(css(".foot")))
+    tab.press("tab")
+  }
+}
