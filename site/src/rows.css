@@ -16,8 +16,6 @@ ul {
   border-bottom: 1px solid var(--rule);
 }
 
-/* The margin keeps a row that's scrolled to clear of the foot. */
-li, li * { scroll-margin-bottom: 15rem }
 li { outline: none }
 
 .headings { border-color: var(--print) }
