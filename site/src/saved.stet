@@ -50,7 +50,7 @@ fn change<R: Owned>(make_change: pure fn(edit Survey) -> R) -> ignorable R? {
   shown = @slot.value.heading()
   @slot.read_again()
   if @is_unreadable {
-    toasts.show("That wasn’t recorded, since it would replace your saved survey.", kind: :error)
+    toasts.show("That wasn’t recorded, since it would replace your saved survey.")
     return none
   }
 

@@ -1,4 +1,4 @@
-import test_tabs { BrowserTab, css, open_tab, role }
+import test_tabs { BrowserTab, css, open_tab, role, wait }
 import ./person
 
 with test_tabs
@@ -216,4 +216,12 @@ test "after any change that can't be saved, the foot says so until a save has wo
   tab.reload()
   expect (person.rows(tab), person.fees(tab), person.totals(tab)) == before
   expect tab.browser_messages() == []
+}
+
+test "refused taps say so, without filling the screen" {
+  tab = open_tab("/")
+  tab.store(:unsent, "tally", unreadable_survey)
+  for _ in 0..8 { tab.click("Undo") }
+  wait(1s)
+  expect tab.count(css(".toast")) == 3
 }
