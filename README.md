@@ -26,8 +26,18 @@ of phones, and not on a real phone.
   separately. A www is dropped when a dot or a space follows it.
 - **Can the company's own name carry a price, or be someone else's?** Here it can't. It's taken to
   be registered already, so its listeners always reach the site and it isn't in the bill.
-- **Is Turkish İ the capital of i, and I of ı?** Here they aren't. Unicode's default pairs i with I,
-  so İpek and ipek get a row each.
+- **Should capitals share a row where a browser takes them to different domains?** Here İpek and
+  ipek, IŞIK and ışık, and STRASSE and straße get a row each. Joining them would count a listener who
+  doesn't arrive. But ΟΔΟΣ and οδος share the row οδοσ, which may not be the spelling to register.
+- **Should a name under another, such as ww.acme.com, go with that one?** Here it's a misspelling of
+  its own, so it can be ticked, and then counts, even if acme.com is marked as someone else's. And
+  if the site is shop.acme.com, `akme` is read as akme.acme.com. Telling those from acme.co.uk would
+  take a list of the world's endings.
+- **Is what's entered on the sample worth a question?** Here it's play, and Start your own clears it
+  unasked. It could ask once the sample has been changed.
+- **Should more be reversible?** Undo is only for strokes. Correcting or removing a row, and Tick
+  only these, can't be taken back, and a mistyped site name can be mended only by starting again.
+- **Should a reload keep the budget, and text that hasn't been added or saved?** Here it doesn't.
 
 ## The rules, and how each is checked
 
@@ -43,7 +53,7 @@ of phones, and not on a real phone.
 | Part B puts the best value first. | It has each misspelling that has a stroke and isn't someone else's, once, and no other. The cheaper listener comes first, then the larger crowd, and unpriced names last. A listener's cost is right to the nearest cent. | |
 | A budget's suggestion is the best that it can buy. | It's within the budget, and has only Part B's priced names, each at most once. No other choice of those within the budget catches more, or as many for less. | When it says "That's what's ticked". |
 | Parts B and C agree with the foot. | Ticking just the suggestion, or just Part B's names down to any line, gives the foot the same share and fee. Where Part B has "?", the bill has an unpriced name. No ticks reach more listeners than "the most you can reach", and ticking everything reaches that many. | Turning that most into a percentage. |
-| Real answers are cleared only after a yes. | A new survey replaces only the sample, a form with no strokes or misspellings, or the very answers, prices and ticks that got a yes. Anything else is left as it was. | The question's wording. That it's the newest save that's judged, even if another tab made it. |
+| Real answers are cleared only after a yes. | Starting over replaces only the sample, a form with no strokes or misspellings, or the very answers, prices and ticks that it's told were agreed to. No control names work as agreed to without a yes about it. | The step between those two, which reads the newest save from any tab. The question's wording. |
 
 **Checked as it runs.** A name's form is checked on every call: when it's typed, and again before it
 gets a stroke or a row. A typed name that failed would be refused, and it's only tested that none
@@ -52,15 +62,16 @@ listener in no row, is reported as unreadable. Nothing is then recorded until yo
 which is only tested.
 
 **Where the proofs stop.** They cover calls that return, so they don't rule out a panic. The last
-rule's proof covers the page's handlers, and relies on Stet's experimental model of a page. The rest
-are about the rules' functions. That the controls call the right ones, and that the page draws and
-saves their answers, is only tested.
+rule's proof also covers the page's handlers, and relies on Stet's experimental model of a page. The
+rest are about the rules' functions. That the controls call the right ones, and that the page draws
+and saves their answers, is only tested.
 
 **The page's tests** take eight walks of 80 moves, with strokes, Undo, ticks, owners, prices,
 corrections, removals, budgets and reloads. After each move they compare the rows, the foot and
-Parts B and C with a plain model. Others try those changes just after another tab has saved,
-and a survey of 1,000 listeners. The print layout, the dark colors and Part B's small gauges were
-checked by eye alone, and nothing tests that Print opens the print dialog.
+Parts B and C with a plain model. Others try those changes just after another tab has saved or
+started again, on an unreadable survey and with storage full. Some go through the page by Tab, print
+a long Part B, or add up 1,000 listeners. The print layout, the dark colors, Part B's small gauges,
+and that Print asks the browser to print were checked by hand alone.
 
 ## Other things that you'll notice
 
@@ -84,7 +95,7 @@ It's all in site/src, with each file's tests and styles beside it.
 
 | | |
 |-|-|
-| Rules | domain, survey, reach, ranking, budget, proofreading |
+| Rules | domain, survey, sheet, reach, ranking, budget, proofreading |
 | Proofs alone | agreement, and the lemmas in site/src/proofs |
 | Words | wording, summary, currency |
 | State | saved, sample |
