@@ -22,22 +22,10 @@ of phones, and not on a real phone.
 
 ## Open questions about the brief
 
-- **Is wwwacme.com a "leading www"?** Here it isn't, since it would have to be registered
-  separately. A www is dropped when a dot or a space follows it.
-- **Can the company's own name carry a price, or be someone else's?** Here it can't. It's taken to
-  be registered already, so its listeners always reach the site and it isn't in the bill.
-- **Should capitals share a row where a browser takes them to different domains?** Here İpek and
-  ipek, IŞIK and ışık, and STRASSE and straße get a row each. Joining them would count a listener who
-  doesn't arrive. But ΟΔΟΣ and οδος share the row οδοσ, which may not be the spelling to register.
 - **Should a name under another, such as ww.acme.com, go with that one?** Here it's a misspelling of
   its own, so it can be ticked, and then counts, even if acme.com is marked as someone else's. And
   if the site is shop.acme.com, `akme` is read as akme.acme.com. Telling those from acme.co.uk would
   take a list of the world's endings.
-- **Is what's entered on the sample worth a question?** Here it's play, and Start your own clears it
-  unasked. It could ask once the sample has been changed.
-- **Should more be reversible?** Undo is only for strokes. Correcting or removing a row, and Tick
-  only these, can't be taken back, and a mistyped site name can be mended only by starting again.
-- **Should a reload keep the budget, and text that hasn't been added or saved?** Here it doesn't.
 
 ## The rules, and how each is checked
 
@@ -78,13 +66,21 @@ and that Print asks the browser to print were checked by hand alone.
 - A spelling with no ending gets the site's, and a site with none gets .com. Spaces, `https://`, a
   path after an ending and a final dot are dropped. What can't be a domain, such as `salt&pepper` or
   `24/7plumbing`, is refused, so ask the listener what they'd type instead.
+- A www is dropped when a dot or a space follows it. So wwwacme.com has a row of its own, since it
+  would have to be registered separately.
+- Capitals that lead to different domains get different rows, as İpek and ipek, IŞIK and ışık, and
+  STRASSE and straße do. ΟΔΟΣ and οδος share a row, which is shown as οδοσ.
+- The company's own name has no price, and can't be someone else's. Its listeners always reach the
+  site. If it was mistyped, start again.
 - Rows stay in the order that they were first heard, so that your thumb can learn them.
+- Undo is only for strokes. Correcting or removing a row, and Tick only these, can't be taken back.
 - A row that Undo empties stays, with its price and tick. Tap its price to remove it.
 - Correcting a row moves its strokes, but not its price or marks, which were about another name.
 - A name with no price isn't treated as free. The bill mentions it, and a budget leaves it out.
 - Prices go up to 1,000,000, in the currency that was chosen when the survey began.
 - There's one survey at a time. Starting another asks first, unless it replaces the sample or a
-  blank form.
+  blank form. The sample is cleared unasked even if you've changed it.
+- A reload drops the budget, and text that wasn't added or saved.
 - Tabs share the survey. A tap on one that another tab has since replaced is refused.
 - If a save fails, the foot says so until one works, and the browser asks before you leave.
 - The page looks nothing up. Prices and owners are what you enter.
