@@ -63,3 +63,15 @@ test "on a phone, a new row comes into view above the foot, and the keyboard goe
   expect 0.0 <= row.y and row.y + row.height <= tab.bounding_box(css(".foot")).y
   expect tab.is_focused(css("#latest-row"))
 }
+
+test "a name under another is refused, and nothing is recorded" {
+  tab = open_tab("/")
+  person.start_survey(tab, "acme.com")
+  for typed in ["acme", "akme", "ww.akme.com"] { enter(tab, typed) }
+  expect shown_note(tab) == "ww.akme.com can't be registered by itself. It's part of akme.com."
+  expect tab.value("New spelling") == "ww.akme.com"
+  expect person.rows(tab) == ["acme.com 1", "akme.com 1"]
+  expect person.totals(tab)[0] == "1 of 2 listeners"
+  tab.click("Undo")
+  expect person.rows(tab) == ["acme.com 1", "akme.com 0"]
+}

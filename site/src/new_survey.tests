@@ -100,3 +100,16 @@ test "whatever another tab saves, and whenever, it's kept until a later question
   tab.reload()
   expect person.rows(tab) == ["other.com 0"]
 }
+
+test "a survey can't be for a name under another" {
+  tab = open_tab("/")
+  sample = person.rows(tab)
+  start_survey(tab, "shop.acme.com")
+  expect tab.is_visible("shop.acme.com can't be registered by itself. It's part of acme.com.")
+  expect tab.value("Your domain, spelled correctly") == "shop.acme.com"
+  tab.click("Cancel")
+  expect person.rows(tab) == sample
+  start_survey(tab, "acme.co.uk")
+  enter(tab, "akme")
+  expect person.rows(tab) == ["acme.co.uk 0", "akme.co.uk 1"]
+}
