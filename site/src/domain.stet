@@ -17,6 +17,15 @@ pub fn is_domain(name: Str) -> Bool {
     and find_problem(name) is none
 }
 
+// Whether a registrar sells the name by itself. Going by its shape spares a list of every ending.
+pub fn is_registrable(name: Str) -> Bool {
+  match name.split('.').list() {
+    [_, _] => true
+    [_, middle, last] => middle.char_count() <= 3 and last.char_count() == 2
+    else => false
+  }
+}
+
 // `other` is for a name that tidying would change a second time. No spelling is known to give it.
 pub type Problem = blank | bad_character(Char) | stray_dot | stray_hyphen | too_long | other
 

@@ -1,6 +1,6 @@
 // The filled-in form: what each listener spelled, and what's known about each misspelling.
 import json { Json }
-import ./domain { Domain, is_domain }
+import ./domain { Domain, is_domain, is_registrable }
 
 pub type Money = Decimal(2)
 pub type Price = Money where 0 <= it <= 1_000_000, "Enter a price from 0 to 1,000,000."
@@ -21,10 +21,19 @@ pub type Survey {
   claim is_domain(@site) and every name, _ in @variants { is_domain(name) }
   claim not @variants.has(@site)
   claim every stroke in @strokes { stroke == @site or @variants.has(stroke) }
+  // An older survey may have names that can't be registered, but no change adds one.
+  claim every method {
+    @site == old @site
+      and every name, _ in @variants { (old @variants).has(name) or is_registrable(name) }
+  }
 
 pub Survey is Json
 
-pub fn Survey.new(site: Domain) -> Survey { Survey { site, variants: Map(), strokes: [] } }
+pub fn Survey.new(site: Domain) -> Survey {
+  claim is_registrable(result.site)
+
+  Survey { site, variants: Map(), strokes: [] }
+}
 
 // A spelling that's typed with no ending has the site's.
 pub fn Survey.parse(self, typed: Str) -> domain.Reading {
