@@ -20,12 +20,20 @@ of phones, and not on a real phone.
     stet prove          # proves the claims
     stet release        # writes the site to site/dist
 
-## Open questions about the brief
+## Which names are accepted
 
-- **Should a name under another, such as ww.acme.com, go with that one?** Here it's a misspelling of
-  its own, so it can be ticked, and then counts, even if acme.com is marked as someone else's. And
-  if the site is shop.acme.com, `akme` is read as akme.acme.com. Telling those from acme.co.uk would
-  take a list of the world's endings.
+A new spelling, a correction or a new survey's name has to be one that can be registered by itself.
+Once a leading www is dropped and any missing ending is added, the page counts the parts between the
+dots:
+
+- Two parts are accepted.
+- Three are accepted only if the last has two characters and the middle one has three at most, as in
+  acme.co.uk or acme.com.au.
+- Anything else is refused as part of its parent. That's the last three parts if those would be
+  accepted, and else the last two. Nothing is recorded, and the text stays to be edited.
+
+The page has no list of the world's endings, so the rule has limits: ww.abc.io gets through, and
+acme.school.nz doesn't.
 
 ## The rules, and how each is checked
 
@@ -33,6 +41,7 @@ of phones, and not on a real phone.
 |-|-|-|
 | Every listener counts in exactly one row. | Each stroke belongs to one row, and the rows' counts add up to the number of listeners. Correcting or removing a row loses nobody. | |
 | Spellings that differ only in capitals or a leading www share a row. | Capitals from A to Z, and a leading `www.`, never change how a spelling is read. No two rows differ only in those, and a row's name finds that row, with or without them. | Other capitals, such as É. A www before a space. Which new names are accepted, and that different ones are kept apart. |
+| A name that can't be registered never gets a new row, and never becomes the site. | Every row that a change adds passes the test of a name's parts, and so does a new survey's site. No change alters the site. A name gets its stroke just when it passes or already has a row, and otherwise the survey is untouched. | That the test is the rule above. The parent, and the message. |
 | Someone else's name never counts as reaching the site. | The number reached is exactly those who spelled the site or a ticked name. Someone else's name can't be ticked, and loses any tick that it had. | |
 | Undo removes the last stroke, and leaves prices and ticks alone. | It removes that stroke, and changes nothing else in the survey. | |
 | Rows stay in their order. | No change reorders them. Only a new spelling or a correction starts one, which goes last, with no price or mark. Only a corrected or an empty one goes. | |
@@ -45,9 +54,9 @@ of phones, and not on a real phone.
 
 **Checked as it runs.** A name's form is checked on every call: when it's typed, and again before it
 gets a stroke or a row. A typed name that failed would be refused, and it's only tested that none
-does. A saved survey is checked whenever it's read. One with a name such as `WWW.Acme.com`, or a
-listener in no row, is reported as unreadable. Nothing is then recorded until you agree to clear it,
-which is only tested.
+does. That a new site can be registered is also checked again as its survey starts. A saved survey
+is checked whenever it's read. One with a name such as `WWW.Acme.com`, or a listener in no row, is
+reported as unreadable. Nothing is then recorded until you agree to clear it, which is only tested.
 
 **Where the proofs stop.** They cover calls that return, so they don't rule out a panic. The last
 rule's proof also covers the page's handlers, and relies on Stet's experimental model of a page. The

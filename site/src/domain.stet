@@ -17,7 +17,10 @@ pub fn is_domain(name: Str) -> Bool {
     and find_problem(name) is none
 }
 
-// Whether a registrar sells the name by itself. Going by its shape spares a list of every ending.
+// A name that a registrar sells by itself. An older survey may have names that aren't.
+pub type Registrable = Domain where is_registrable(it)
+
+// This goes by the name's shape, so that it needs no list of the world's endings.
 pub fn is_registrable(name: Str) -> Bool {
   match name.split('.').list() {
     [_, _] => true
@@ -26,8 +29,26 @@ pub fn is_registrable(name: Str) -> Bool {
   }
 }
 
+// The name that has to be registered to own this one, which may be the name itself.
+pub fn parent(name: Str) -> Text {
+  last_three = last_parts(name, 3)
+  if is_registrable(last_three) { last_three } else { last_parts(name, 2) }
+}
+
+fn last_parts(name: Str, count: Size) -> Text {
+  parts = name.split('.').list()
+  parts[max(parts.size - count, 0)..].join(".")
+}
+
 // `other` is for a name that tidying would change a second time. No spelling is known to give it.
-pub type Problem = blank | bad_character(Char) | stray_dot | stray_hyphen | too_long | other
+pub type Problem =
+  | blank
+  | bad_character(Char)
+  | stray_dot
+  | stray_hyphen
+  | too_long
+  | other
+  | under_another(Text)
 
 pub fn Problem.message(self) -> Text {
   match self {
@@ -37,6 +58,7 @@ pub fn Problem.message(self) -> Text {
     :stray_hyphen => "A hyphen needs letters on both sides."
     :too_long => "That’s too long for a domain name."
     :other => "That can’t be read as a domain name."
+    :under_another(name) => "{name} can't be registered by itself. It's part of {parent(name)}."
   }
 }
 
@@ -50,6 +72,16 @@ pub fn parse(typed: Str, usual_ending: Str) -> Reading {
   name = if bare.has('.') { bare } else { "{bare}.{usual_ending}" }
   if find_problem(name) is some(problem) { return :refused(problem) }
   if Domain.of(name) is some(domain) { :name(domain) } else { :refused(:other) }
+}
+
+// Reads the name for a new survey.
+pub fn parse_site(typed: Str) -> Reading {
+  claim if result is :name(name) { is_registrable(name) }
+
+  match parse(typed, "com") {
+    :name(name) if not is_registrable(name) => :refused(:under_another(name))
+    reading => reading
+  }
 }
 
 pub proof fn capitals_share_a_row(one: Str, other: Str, usual_ending: Str) {

@@ -30,7 +30,7 @@ test "any kind of space sets a www apart from the name" {
   expect parse("https://www{space}acme/", "com") == named("acme.com")
 }
 
-test "names that would be registered apart stay apart" {
+test "different names stay apart" {
   typed = each("wwwacme.com", "ww.acme.com", "acme.www.com", "ac-me.com", "acme.co", "acmé.com")
   expect parse(typed, "com") == :name(typed)
 }
@@ -113,4 +113,31 @@ test "a leading www is dropped, whatever spaces stand round it and its dot" {
       expect parse("{lead}{www}{before} {after}acme", "com") == named("acme.com")
     }
   }
+}
+
+test "a site can have two parts, or three if the last two are short" {
+  name = each("a.b", "acme.museum", "acme.co.uk", "acme.com.au", "a.b.cd", "ww.abc.io", "я.орг.рф")
+  expect parse_site("WWW.{name}.") == named(name)
+}
+
+test "any other name is refused as part of its parent" {
+  (name, owner) = each(
+    ("shop.acme.com", "acme.com"),
+    ("ww.acme.io", "acme.io"),
+    ("a.co.com", "co.com"),
+    ("a.co.é", "co.é"),
+    ("acme.school.nz", "school.nz"),
+    ("ww.acme.co.uk", "acme.co.uk"),
+    ("a.b.c.d.ef", "c.d.ef"),
+    ("a.b.c.d.efg", "d.efg"),
+  )
+  :refused(problem) = parse_site("WWW.{name}") else panic("{name} was accepted")
+  expect problem.message() == "{name} can't be registered by itself. It's part of {owner}."
+}
+
+test "the other refusals come before that one" {
+  expect parse_site("a..b.com") == :refused(:stray_dot)
+  expect parse_site("a.b-.com") == :refused(:stray_hyphen)
+  expect parse_site("a.b&c.com") == :refused(:bad_character('&'))
+  expect parse_site("a.".repeat(125) + "info") == :refused(:too_long)
 }

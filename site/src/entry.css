@@ -13,7 +13,8 @@
   white-space: nowrap;
 }
 
-.note.problem { color: var(--red-pen) }
+/* A refusal is never cut short, since its reason comes last. */
+.note.problem { color: var(--red-pen); white-space: normal; overflow-wrap: anywhere }
 
 .controls, form {
   display: flex;

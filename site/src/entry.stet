@@ -16,7 +16,7 @@ pub view Entry() {
     match copy @reading {
       :refused(found) => @problem = found
       :name(name) => {
-        saved.add_stroke(name)
+        if not saved.add_stroke(name) { return }
         @typed = ""
         show_latest_row()
       }

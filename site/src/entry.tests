@@ -75,3 +75,28 @@ test "a name under another is refused, and nothing is recorded" {
   tab.click("Undo")
   expect person.rows(tab) == ["acme.com 1", "akme.com 0"]
 }
+
+test "a country's ending is accepted, and a refusal names the parent" {
+  tab = open_tab("/")
+  person.start_survey(tab, "acme.com")
+  for typed in ["acme.co.uk", "WWW.acme.com.au", "acme.co"] { enter(tab, typed) }
+  refused = [("ww.acme.co.uk", "acme.co.uk"), ("ww.acme.io", "acme.io"), ("a.co.com", "co.com")]
+  for (name, parent) in refused {
+    enter(tab, name)
+    expect shown_note(tab) == "{name} can't be registered by itself. It's part of {parent}."
+  }
+
+  enter(tab, "a..b.com")
+  expect shown_note(tab) == "A dot needs letters on both sides."
+  expect person.rows(tab) == ["acme.com 0", "acme.co.uk 1", "acme.com.au 1", "acme.co 1"]
+}
+
+test "all of a refusal can be read on a small phone" {
+  tab = open_tab("/")
+  tab.resize(320, 568)
+  for name in ["ww.akme.com", "ww.{"a".repeat(63)}.com"] {
+    enter(tab, name)
+    expect shown_note(tab).starts_with("{name} can't be registered")
+    expect not tab.overflows_horizontally(css("#entry-note"))
+  }
+}

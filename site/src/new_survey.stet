@@ -21,7 +21,7 @@ view NameForm() {
   var typed = ""
   var prices_in = saved.currency
   var problem: domain.Problem? = none
-  live reading = domain.parse(@typed, "com")
+  live reading = domain.parse_site(@typed)
 
   action start() {
     skip if running

@@ -3,7 +3,7 @@ import router
 import storage
 import widgets/toasts
 import ./currency { Currency }
-import ./domain { Domain }
+import ./domain { Domain, Problem, Registrable }
 import ./reach { Bill, Reach }
 import ./sample
 import ./sheet { Sheet }
@@ -65,9 +65,15 @@ fn change<R: Owned>(make_change: pure fn(edit Survey) -> R) -> ignorable R? {
   outcome
 }
 
-pub fn add_stroke(name: Domain) {
-  change(survey => survey.add_stroke(name))
+// Returns false if the name can't be registered, and another tab has removed the row that it had.
+pub fn add_stroke(name: Domain) -> ignorable Bool {
+  if change(survey => survey.add_stroke(name)) == false {
+    toasts.show(Problem.under_another(name).message(), kind: :error)
+    return false
+  }
+
   @undone = none
+  true
 }
 
 pub fn undo() { @undone = change(survey => survey.undo()) else none }
@@ -97,7 +103,7 @@ pub fn respell(mistyped: Text, meant: Domain) {
 pub fn remove_if_empty(name: Text) { change(survey => survey.remove_if_empty(name)) }
 
 // Returns false if that would lose anything other than `agreed`. `work` then says what.
-pub fn start_over(site: Domain, prices_in: Currency, agreed: Work?) -> Bool {
+pub fn start_over(site: Registrable, prices_in: Currency, agreed: Work?) -> Bool {
   @slot.read_again()
   is_agreed = agreed == @work
   if @is_unreadable and not is_agreed { return false }

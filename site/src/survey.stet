@@ -1,6 +1,6 @@
 // The filled-in form: what each listener spelled, and what's known about each misspelling.
 import json { Json }
-import ./domain { Domain, is_domain, is_registrable }
+import ./domain { Domain, Registrable, is_domain, is_registrable }
 
 pub type Money = Decimal(2)
 pub type Price = Money where 0 <= it <= 1_000_000, "Enter a price from 0 to 1,000,000."
@@ -29,16 +29,23 @@ pub type Survey {
 
 pub Survey is Json
 
-pub fn Survey.new(site: Domain) -> Survey {
+pub fn Survey.new(site: Registrable) -> Survey {
   claim is_registrable(result.site)
 
   Survey { site, variants: Map(), strokes: [] }
 }
 
-// A spelling that's typed with no ending has the site's.
+// A spelling that's typed with no ending has the site's, or its parent's if it's under another.
 pub fn Survey.parse(self, typed: Str) -> domain.Reading {
-  domain.parse(typed, domain.ending(@site))
+  claim if result is :name(name) { @has_row(name) or is_registrable(name) }
+
+  match domain.parse(typed, domain.ending(domain.parent(@site))) {
+    :name(name) if not @can_count(name) => :refused(:under_another(name))
+    reading => reading
+  }
 }
+
+fn Survey.can_count(self, name: Str) -> Bool { @has_row(name) or is_registrable(name) }
 
 pub fn Survey.has_row(self, name: Str) -> Bool {
   claim result == ([@site] + @variants.keys()).has(name)
@@ -56,18 +63,23 @@ pub fn Survey.is_marked(self, name: Str, mark: Mark) -> Bool {
   @variants.get(name) is some(variant) and variant.mark == mark
 }
 
-// Counts one more listener, and starts a row if the spelling is new.
-pub fn Survey.add_stroke(edit self, name: Domain) {
-  claim @site == old @site and @strokes == old @strokes + [name]
-  claim @variants.keys() == names_with(old self, name)
+// Counts one more listener, and starts a row if the spelling is new. Returns false if it's new and
+// can't be registered.
+pub fn Survey.add_stroke(edit self, name: Domain) -> ignorable Bool {
+  claim result == (old @has_row(name) or is_registrable(name))
+  claim if not result { identical(self, old self) }
+  claim if result { @site == old @site and @strokes == old @strokes + [name] }
+  claim if result { @variants.keys() == names_with(old self, name) }
   claim every known, variant in old @variants { @variants.get(known) == variant }
   claim every known, variant in @variants {
     (old @variants).has(known)
       or (known == name and variant == Variant { price: none, mark: :open })
   }
 
+  if not @can_count(name) { return false }
   if name != @site and not @variants.has(name) { @variants[name] = Variant {} }
   @strokes.push(name)
+  true
 }
 
 // The stroke's row stays even if it's now empty, since it may carry a price or a tick.
@@ -131,7 +143,9 @@ pub fn Survey.set_taken(edit self, name: Str, is_taken: Bool) {
 // Moves a mistyped row's listeners to the name that was meant. The old row's price and mark go with
 // it, since they were about another name.
 pub fn Survey.respell(edit self, mistyped: Str, meant: Domain) {
-  spec moves = (old @variants).has(mistyped) and mistyped != meant
+  spec moves = (old @variants).has(mistyped)
+    and mistyped != meant
+    and (old @has_row(meant) or is_registrable(meant))
   claim @site == old @site
   claim if moves {
     @strokes == (old @strokes).map(stroke => if stroke == mistyped { meant } else { stroke })
@@ -150,7 +164,7 @@ pub fn Survey.respell(edit self, mistyped: Str, meant: Domain) {
 
   claim every name, variant in old @variants { name == mistyped or @variants.get(name) == variant }
 
-  if not @variants.has(mistyped) or mistyped == meant { return }
+  if not @variants.has(mistyped) or mistyped == meant or not @can_count(meant) { return }
   if not @has_row(meant) { @variants[meant] = Variant {} }
   @strokes = @strokes.map(stroke => if stroke == mistyped { meant } else { stroke })
   @remove_if_empty(mistyped)
@@ -191,7 +205,11 @@ pub proof fn no_two_rows_differ_only_in_capitals_or_www(survey: Survey, one: Str
 
 pub proof fn a_row_is_found_with_capitals_or_www(survey: Survey, row: Domain, typed: Str) {
   require typed.lower_ascii() == row or typed.lower_ascii() == "www.{row}"
-  claim survey.parse(typed) == :name(row)
+  claim if survey.has_row(row) or is_registrable(row) {
+    survey.parse(typed) == :name(row)
+  } else {
+    survey.parse(typed) == :refused(:under_another(row))
+  }
 }
 
 pub proof fn every_listener_is_in_one_row(survey: Survey) {
