@@ -35,6 +35,11 @@ dots:
 The page has no list of the world's endings, so the rule has limits: ww.abc.io gets through, and
 acme.school.nz doesn't.
 
+An older survey may have names that the rule refuses. It opens as it was saved. Such a row works like
+any other, so it can be ticked and counted, and typing its whole name finds it. Once it's corrected
+or removed, it can't come back. If the site is such a name, a spelling with no ending gets the
+ending of the site's parent.
+
 ## The rules, and how each is checked
 
 | Rule | Proved | Only tested |
@@ -42,6 +47,7 @@ acme.school.nz doesn't.
 | Every listener counts in exactly one row. | Each stroke belongs to one row, and the rows' counts add up to the number of listeners. Correcting or removing a row loses nobody. | |
 | Spellings that differ only in capitals or a leading www share a row. | Capitals from A to Z, and a leading `www.`, never change how a spelling is read. No two rows differ only in those, and a row's name finds that row, with or without them. | Other capitals, such as É. A www before a space. Which new names are accepted, and that different ones are kept apart. |
 | A name that can't be registered never gets a new row, and never becomes the site. | Every row that a change adds passes the test of a name's parts, and so does a new survey's site. No change alters the site. A name gets its stroke just when it passes or already has a row, and otherwise the survey is untouched. | That the test is the rule above. The parent, and the message. |
+| An older survey opens, with every listener, price and mark. | | All of it. |
 | Someone else's name never counts as reaching the site. | The number reached is exactly those who spelled the site or a ticked name. Someone else's name can't be ticked, and loses any tick that it had. | |
 | Undo removes the last stroke, and leaves prices and ticks alone. | It removes that stroke, and changes nothing else in the survey. | |
 | Rows stay in their order. | No change reorders them. Only a new spelling or a correction starts one, which goes last, with no price or mark. Only a corrected or an empty one goes. | |

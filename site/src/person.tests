@@ -23,6 +23,12 @@ pub fn set_price(tab: BrowserTab, name: Str, price: Str) {
   tab.click("Save")
 }
 
+pub fn retype(tab: BrowserTab, name: Str, typed: Str) {
+  tab.click("Price and owner of {name}")
+  tab.click("I mistyped this row")
+  tab.type("What they really spelled", typed)
+}
+
 pub fn start_survey(tab: BrowserTab, site: Str) {
   tab.click("More")
   tab.click("New survey…")

@@ -1,13 +1,7 @@
-import test_tabs { BrowserTab, open_tab, role }
-import ./person { enter }
+import test_tabs { open_tab, role }
+import ./person { enter, retype }
 
 with test_tabs
-
-fn retype(tab: BrowserTab, name: Str, typed: Str) {
-  tab.click("Price and owner of {name}")
-  tab.click("I mistyped this row")
-  tab.type("What they really spelled", typed)
-}
 
 test "a mistyped row joins the one that was meant, and Undo follows its stroke there" {
   tab = open_tab("/")

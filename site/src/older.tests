@@ -1,0 +1,84 @@
+// Surveys that were saved when a name under another could still have a row, or be the site.
+import json
+import test_tabs { BrowserTab, open_tab }
+import ./person { enter, rows }
+import ./survey { Survey, Variant }
+
+// As the page wrote it then.
+const shop_survey = `{"survey":{"site":"shop.acme.com",`
+  + `"variants":{"akme.acme.com":{"price":12.00,"mark":"ticked"}},`
+  + `"strokes":["shop.acme.com","shop.acme.com","akme.acme.com"]},`
+  + `"currency":"usd","is_sample":false}`
+
+fn open_shop_survey() -> BrowserTab {
+  tab = open_tab("/")
+  tab.store(:unsent, "tally", shop_survey)
+  tab.reload()
+  tab
+}
+
+test "an older survey opens and works as it did, but gets no more such rows" with test_tabs {
+  tab = open_shop_survey()
+  expect person.totals(tab)[0] == "3 of 3 listeners"
+  tab.click("Add a stroke to akme.acme.com")
+  for typed in ["AKME.acme.com", "akme", "ww.acme.com"] { enter(tab, typed) }
+  expect tab.is_visible("ww.acme.com can't be registered by itself. It's part of acme.com.")
+  if each(false, true) { tab.reload() }
+  expect rows(tab) == ["shop.acme.com 2", "akme.acme.com 3", "akme.com 1"]
+  expect person.totals(tab)[0] == "5 of 6 listeners"
+  expect person.fees(tab) == ["$12", "Price?"] and tab.is_checked("Buy akme.acme.com")
+}
+
+test "a row can be corrected to an older row, or to an older site" with test_tabs {
+  tab = open_shop_survey()
+  for meant in ["akme.acme.com", "www.shop.acme.com"] {
+    enter(tab, "oops")
+    person.retype(tab, "oops.com", meant)
+    tab.click("Correct it")
+  }
+
+  expect rows(tab) == ["shop.acme.com 3", "akme.acme.com 2"]
+}
+
+test "no control brings back an older row that another tab has just removed" with test_tabs {
+  tab = open_shop_survey()
+  enter(tab, "oops")
+  control = each("Add a stroke to akme.acme.com", "Add", "Correct it")
+  tab.type("New spelling", "akme.acme.com")
+  if control == "Correct it" { person.retype(tab, "oops.com", "akme.acme.com") }
+  theirs = `{"survey":{"site":"shop.acme.com","variants":{"oops.com":{}},"strokes":["oops.com"]}}`
+  tab.store(:unsent, "tally", theirs, is_heard: false)
+  tab.click(control)
+  expect tab.is_visible("akme.acme.com can't be registered by itself. It's part of acme.com.")
+  expect tab.value("New spelling") == "akme.acme.com"
+  tab.reload()
+  expect rows(tab) == ["shop.acme.com 0", "oops.com 1"]
+}
+
+fn older_survey(site: Str, row: Str) -> Survey {
+  text =
+    `{"site":"SITE","variants":{"ROW":{"price":5,"mark":"taken"}},"strokes":["ROW","SITE","ROW"]}`
+  json.try_decode<Survey>(text.replace("SITE", site).replace("ROW", row))
+    else panic("it doesn't open")
+}
+
+test "an older survey opens whole, and its rows are found, whatever the shape of its names" {
+  rest = each("", "a.", "a.b.") + each("", "c.", "com.", "acme.") + each("d", "uk", "com")
+  (site, row) = ("shop.{rest}", "ww.{rest}")
+  opened = older_survey(site, row)
+  expect opened.site == site and opened.strokes == [row, site, row]
+  expect opened.variants.get(row) == Variant { price: 5, mark: :taken }
+  for name in [site, row] { expect opened.parse(name.upper_ascii()) == :name(name) }
+}
+
+test "a spelling with no ending gets the site's, or its parent's if the rule would refuse it" {
+  (site, expected) = each(
+    ("shop.acme.com", "akme.com"),
+    ("a.shop.acme.io", "akme.io"),
+    ("shop.acme.co.uk", "akme.co.uk"),
+    ("acme.school.nz", "akme.nz"),
+    ("acme.com.au", "akme.com.au"),
+    ("ww.abc.io", "akme.abc.io"),
+  )
+  expect older_survey(site, "b.com").parse("akme") == :name(expected)
+}
