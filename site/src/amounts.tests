@@ -1,5 +1,5 @@
 // The two fields that take an amount: a row's price, and the budget.
-import test_tabs { css, open_tab }
+import test_tabs { css, open_blank_tab, open_tab }
 import ./person { fees, set_price }
 
 with test_tabs
@@ -24,4 +24,37 @@ test "a refused budget says what's wanted" {
   tab.type("Most to spend a year, in USD", "$50")
   tab.press(each("tab", "enter"))
   expect tab.has_text(css(".foot"), "Most to spend a year, in USD: {wanted}")
+}
+
+// A language, what can be typed in it for 1,200, and one entry of each kind that's refused.
+const entries: List<(Text, List<Text>, List<Text>)> = [
+  (
+    "en",
+    ["1200", " 1,200.00 ", "+01200.", "1.2e3", "１２００"],
+    ["-0.01", "1000000.01", "99999999999999999999", "0.001", "9,50", "1 200", "50€", ".", "NaN"],
+  ),
+  ("de", ["1200,00", "1200.0"], ["-1,50", "1,200", "1.200"]),
+]
+
+test "every amount is either taken or told what's wanted, in each field and language" {
+  set_time_limit(2m)
+  (language, taken, refused) = entries[each(0..entries.size)]
+  is_price = each(false, true)
+  tab = open_blank_tab()
+  tab.set_language(language)
+  tab.visit("/")
+  for typed in taken + refused {
+    tab.reload()
+    set_price(tab, "flournthyme.com", if is_price { "" } else { "1143" })
+    if is_price {
+      set_price(tab, "flournthyme.com", typed)
+      expect fees(tab)[3] == if taken.has(typed) { "$1,200" } else { "Price?" }
+    } else {
+      tab.type("Most to spend a year, in USD", typed)
+      tab.press("enter")
+      expect tab.is_visible("87% for $1,200 a year.") == taken.has(typed)
+    }
+
+    expect tab.is_visible(wanted) == refused.has(typed)
+  }
 }
