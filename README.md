@@ -73,8 +73,9 @@ and saves their answers, is only tested.
 corrections, removals, budgets and reloads. After each move they compare the rows, the foot and
 Parts B and C with a plain model. Others try those changes just after another tab has saved or
 started again, on an unreadable survey and with storage full. Some go through the page by Tab, print
-a long Part B, or add up 1,000 listeners. The print layout, the dark colors, Part B's small gauges,
-and that Print asks the browser to print were checked by hand alone.
+a long Part B, add up 1,000 listeners, or enter good and bad amounts in English and German. The print
+layout, the dark colors, Part B's small gauges, and that Print asks the browser to print were checked
+by hand alone.
 
 ## Other things that you'll notice
 
@@ -92,7 +93,9 @@ and that Print asks the browser to print were checked by hand alone.
 - A row that Undo empties stays, with its price and tick. Tap its price to remove it.
 - Correcting a row moves its strokes, but not its price or marks, which were about another name.
 - A name with no price isn't treated as free. The bill mentions it, and a budget leaves it out.
-- Prices go up to 1,000,000, in the currency that was chosen when the survey began.
+- A price or a budget goes from 0 to 1,000,000, in the currency that was chosen when the survey
+  began. Anything else gets "Enter an amount from 0 to 1,000,000, such as 12 or 9.50." A price gets
+  that on its slip, at Save. A budget gets it in the foot, at Enter or as you leave the field.
 - There's one survey at a time. Starting another asks first, unless it replaces the sample or a
   blank form. The sample is cleared unasked even if you've changed it.
 - A reload drops the budget, and text that wasn't added or saved.

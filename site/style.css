@@ -131,6 +131,7 @@ dialog.slip {
   dialog.slip { padding-block: 0.5rem }
   .slip h2, .slip .aside { display: none }
   .slip form { gap: 0.25rem }
+  .slip small { margin-top: 0 }
   .slip footer { margin: 0; padding: 0.25rem 0 0; border: 0 }
 }
 

@@ -1,5 +1,5 @@
 // The two fields that take an amount: a row's price, and the budget.
-import test_tabs { css, open_blank_tab, open_tab }
+import test_tabs { css, open_blank_tab, open_tab, role, wait }
 import ./person { fees, set_price }
 
 with test_tabs
@@ -57,4 +57,17 @@ test "every amount is either taken or told what's wanted, in each field and lang
 
     expect tab.is_visible(wanted) == refused.has(typed)
   }
+}
+
+test "with the keyboard up, a refusal is clear of its field, and goes as that's mended" {
+  tab = open_tab("/")
+  tab.resize(320, 380)
+  set_price(tab, "flournthyme.com", "-5")
+  wait(1s)
+  expect tab.is_focused("Price a year, in USD")
+  expect not tab.bounding_box(role(:alert)).overlaps(tab.bounding_box("Price a year, in USD"))
+  (save, paper) = (tab.bounding_box("Save"), tab.bounding_box(role(:dialog)))
+  expect save.y + save.height <= paper.y + paper.height
+  tab.type("Price a year, in USD", "5")
+  expect not tab.is_visible(wanted)
 }

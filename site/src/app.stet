@@ -1,4 +1,4 @@
-import notices { Notices }
+import notices { Notice, Notices }
 import site
 import widgets/dialog
 import widgets/toasts
@@ -7,6 +7,7 @@ import ./new_survey { NewSurvey }
 import ./planner { Planner }
 import ./rows { Rows }
 import ./saved
+import ./survey { price_wanted }
 import ./totals { Totals }
 import ./verdict { Verdict }
 
@@ -24,7 +25,7 @@ view Page() {
       <div class="findings"><Verdict/><Planner/></div>
     </div>
     <footer class="foot">
-      <Notices class="problem notices"/>
+      <Notices class="problem notices" show={FootNotice}/>
       <Notices status class="problem notices"/>
       if saved.is_unsaved {
         <p class="problem unsaved" role="alert">
@@ -38,6 +39,16 @@ view Page() {
     <dialog.ConfirmDialog/>
     <toasts.ToastList/>
   </main>
+}
+
+// The budget is the only field whose entry gets a notice, which starts with its label.
+view FootNotice(notice: Notice) {
+  if notice.kind == :invalid {
+    "{notice.text.cut(':').0}: " <span>{price_wanted}</span>
+  } else {
+    {notice.text}
+  }
+  " " <notices.Buttons notice={notice}/>
 }
 
 view Masthead() {

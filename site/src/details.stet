@@ -1,8 +1,9 @@
 // The slip for one misspelling: its price, and whether someone else owns it.
+import editing { Draft }
 import ./respell { RespellForm }
 import ./saved
 import ./slip { Slip }
-import ./survey { Variant }
+import ./survey { Variant, price_wanted }
 
 pub view Details(name: Text, variant: Variant, on.close) {
   var is_respelling = false
@@ -28,10 +29,20 @@ pub view Details(name: Text, variant: Variant, on.close) {
 view TermsForm(name: Text, variant: Variant, on.close) {
   // This is a var so that it stays as it was when the slip opened.
   var shown = saved.Terms { price: variant.price, is_taken: variant.mark == :taken }
-  var entered = @shown
+  var is_taken = @shown.is_taken
+
+  // A draft can hold text that isn't a price, which lets Save say what's wanted.
+  var price = Draft.of(@shown.price)
+  var is_refused = false
 
   fn save() {
-    saved.amend_terms(name, @shown, @entered)
+    @is_refused = @price.is_on() and @price.value() is none
+    if @is_refused {
+      Window.focus("price")
+      return
+    }
+
+    saved.amend_terms(name, @shown, saved.Terms { price: @price.value(), is_taken: @is_taken })
     on.close()
   }
 
@@ -39,15 +50,19 @@ view TermsForm(name: Text, variant: Variant, on.close) {
     <label>
       "Price a year, in {saved.currency.code}"
       <input
+        id="price"
         class="typed"
         inputmode="decimal"
         autofocus
         autocomplete="off"
         placeholder="Not known"
-        value={edit @entered.price}
+        aria-invalid={@is_refused}
+        value={edit @price}
+        on.input={@is_refused = false}
       />
     </label>
-    <label><input type="checkbox" checked={edit @entered.is_taken}/>"Owned by someone else"</label>
+    if @is_refused { <small class="problem" role="alert">{price_wanted}</small> }
+    <label><input type="checkbox" checked={edit @is_taken}/>"Owned by someone else"</label>
     <small class="aside">"Someone else’s name never counts as reaching the site."</small>
     <footer>
       <button type="button" on.click={on.close()}>"Cancel"</button>

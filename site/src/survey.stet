@@ -3,7 +3,8 @@ import json { Json }
 import ./domain { Domain, Registrable, is_domain, is_registrable }
 
 pub type Money = Decimal(2)
-pub type Price = Money where 0 <= it <= 1_000_000, "Enter a price from 0 to 1,000,000."
+pub type Price = Money where 0 <= it <= 1_000_000
+pub const price_wanted = "Enter an amount from 0 to 1,000,000, such as 12 or 9.50."
 
 // A name that's `taken` is owned by someone else, so it can't also be ticked.
 pub type Mark = open | ticked | taken
