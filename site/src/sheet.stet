@@ -11,7 +11,12 @@ pub Sheet is Json
 pub fn Sheet.heading(self) -> (Text, Currency, Bool) { (@survey.site, @currency, @is_sample) }
 
 // `agreed` is the survey that got a yes. Returns false if any other work would be lost.
-pub fn Sheet.start_over(edit self, site: Registrable, prices_in: Currency, agreed: Survey?) -> Bool {
+pub fn Sheet.start_over(
+  edit self,
+  site: Registrable,
+  prices_in: Currency,
+  agreed: Survey?,
+) -> Bool {
   spec was_blank = (old @survey).strokes.size == 0 and (old @survey).variants.size == 0
   claim result == (was_blank or old @is_sample or agreed == old @survey)
   claim if result {
