@@ -100,3 +100,10 @@ test "all of a refusal can be read on a small phone" {
     expect not tab.overflows_horizontally(css("#entry-note"))
   }
 }
+
+test "spellings that differ only in their hyphens get a row each" {
+  tab = open_tab("/")
+  person.start_survey(tab, "acme.com")
+  for typed in ["ac--me", "ac-me", "acme"] { enter(tab, typed) }
+  expect person.rows(tab) == ["acme.com 1", "ac--me.com 1", "ac-me.com 1"]
+}

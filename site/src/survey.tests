@@ -64,3 +64,45 @@ test "saved text is accepted only if its names are as typing would give them" {
   )
   expect not can_be_read("acme.com", bad) and not can_be_read(bad, "acme.com")
 }
+
+const plain_characters = "abcdefghijklmnopqrstuvwxyz0123456789-"
+
+fn expect_read_exactly(survey: Survey, typed: Str, ending: Str) {
+  is_name = 1 <= typed.size <= 63
+    and typed != "www"
+    and not typed.starts_with("-")
+    and not typed.ends_with("-")
+  match survey.parse(typed) {
+    :name(name) => expect is_name and name == "{typed}.{ending}"
+    :refused(_) => expect not is_name
+  }
+}
+
+test "every short spelling in a to z, digits and hyphens reads as itself and the site's ending" {
+  set_time_limit(2m)
+  survey = tallied([])
+  (characters, longest) = each((plain_characters, 3), ("aw0-", 7))
+  var spellings: List<Text> = [""]
+  for _ in 0..longest {
+    spellings = spellings.flat_map(start => characters.char_list().map(next => "{start}{next}"))
+    for typed in spellings { expect_read_exactly(survey, typed, "com") }
+  }
+}
+
+test "no run of one such character is shortened, however long" {
+  survey = tallied([])
+  for character in plain_characters.chars {
+    for length in 1..=62 {
+      expect_read_exactly(survey, "x{"{character}".repeat(length)}y", "com")
+    }
+  }
+}
+
+test "any such spelling reads as itself, even if it looks like an address" (picks: List<u8>) {
+  pieces = plain_characters.char_list().map(character => "{character}")
+    + ["www", "www-", "http", "https", "dot", "com", "-com", "uk", "acme", "--", "xn--"]
+  typed = picks.map(pick => pieces[Int(pick) % pieces.size]).join("")
+  for ending in ["com", "io", "co.uk"] {
+    expect_read_exactly(Survey("acme.{ending}"), typed, ending)
+  }
+}
