@@ -45,7 +45,8 @@ ending of the site's parent.
 | Rule | Proved | Only tested |
 |-|-|-|
 | Every listener counts in exactly one row. | Each stroke belongs to one row, and the rows' counts add up to the number of listeners. Correcting or removing a row loses nobody. | |
-| Spellings that differ only in capitals or a leading www share a row. | Capitals from A to Z, and a leading `www.`, never change how a spelling is read. No two rows differ only in those, and a row's name finds that row, with or without them. | Other capitals, such as É. A www before a space. Which new names are accepted, and that different ones are kept apart. |
+| Spellings that differ only in capitals or a leading www share a row. | Capitals from A to Z, and a leading `www.`, never change how a spelling is read. No two rows differ only in those, and a row's name finds that row, with or without them. | Other capitals, such as É. A www before a space. Which new names are well formed. |
+| Different names get different rows. | An accepted spelling made only of a to z, digits and hyphens reads as exactly those characters, a dot and the usual ending, and no two such spellings share a row. Both assume that Stet's unicode library leaves those characters alone. | That assumption. That the usual ending is the site's. Spellings with any other character. |
 | A name that can't be registered never gets a new row, and never becomes the site. | Every row that a change adds passes the test of a name's parts, and so does a new survey's site. No change alters the site. A name gets its stroke just when it passes or already has a row, and otherwise the survey is untouched. | That the test is the rule above. The parent, and the message. |
 | An older survey opens, with every listener, price and mark. | | All of it. |
 | Someone else's name never counts as reaching the site. | The number reached is exactly those who spelled the site or a ticked name. Someone else's name can't be ticked, and loses any tick that it had. | |

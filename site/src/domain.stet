@@ -98,6 +98,32 @@ pub proof fn a_name_reads_as_itself(name: Domain, usual_ending: Str) {
   claim parse(name, usual_ending) == :name(name)
 }
 
+// Unless `typed` is empty, the last three conditions follow from the first. The prover can't show
+// that of the unicode library, so it's tested in survey.tests.
+pub fn is_plain(typed: Str) -> Bool {
+  typed.bytes.all(byte => byte is 'a'..='z' | '0'..='9' | '-')
+    and unicode.words(typed) == [typed]
+    and unicode.nfkc(typed) == typed
+    and unicode.fold_simple(typed) == typed
+}
+
+pub proof fn a_plain_spelling_reads_as_itself(typed: Str, usual_ending: Str) {
+  require is_plain(typed)
+  claim if parse(typed, usual_ending) is :name(name) { name == "{typed}.{usual_ending}" }
+
+  a_plain_spelling_is_tidy(typed)
+}
+
+proof fn a_plain_spelling_is_tidy(typed: Str) {
+  require is_plain(typed)
+  claim typed.lower_ascii() == typed and without_lead(typed) == typed and not typed.has('.')
+  claim tidy(typed) == typed
+
+  prove without_lead(typed) == typed
+  prove fold(typed) == typed
+  prove typed.replace(" ", "") == typed
+}
+
 // Everything after the first dot, as in "co.uk".
 pub fn ending(name: Str) -> Str { name.cut('.').1 else "" }
 

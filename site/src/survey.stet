@@ -213,6 +213,15 @@ pub proof fn a_row_is_found_with_capitals_or_www(survey: Survey, row: Domain, ty
   }
 }
 
+pub proof fn plain_spellings_never_share_a_row(survey: Survey, one: Str, other: Str) {
+  require domain.is_plain(one) and domain.is_plain(other)
+  claim if survey.parse(one) is :name(row) and survey.parse(other) == :name(row) { one == other }
+
+  spec ending = domain.ending(domain.parent(survey.site))
+  domain.a_plain_spelling_reads_as_itself(one, ending)
+  domain.a_plain_spelling_reads_as_itself(other, ending)
+}
+
 pub proof fn every_listener_is_in_one_row(survey: Survey) {
   spec rows = [survey.site] + survey.variants.keys()
   claim every stroke in survey.strokes { rows.count(row => row == stroke) == 1 }

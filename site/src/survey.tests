@@ -73,7 +73,7 @@ fn expect_read_exactly(survey: Survey, typed: Str, ending: Str) {
     and not typed.starts_with("-")
     and not typed.ends_with("-")
   match survey.parse(typed) {
-    :name(name) => expect is_name and name == "{typed}.{ending}"
+    :name(name) => expect is_name and name == "{typed}.{ending}" and domain.is_plain(typed)
     :refused(_) => expect not is_name
   }
 }
