@@ -119,8 +119,6 @@ proof fn a_plain_spelling_is_tidy(typed: Str) {
   claim typed.lower_ascii() == typed and without_lead(typed) == typed and not typed.has('.')
   claim tidy(typed) == typed
 
-  prove without_lead(typed) == typed
-  prove fold(typed) == typed
   prove typed.replace(" ", "") == typed
 }
 
