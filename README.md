@@ -47,7 +47,7 @@ ending of the site's parent.
 | Every listener counts in exactly one row. | Each stroke belongs to one row, and the rows' counts add up to the number of listeners. Correcting or removing a row loses nobody. | |
 | Spellings that differ only in capitals or a leading www share a row. | Capitals from A to Z, and a leading `www.`, never change how a spelling is read. No two rows differ only in those, and a row's name finds that row, with or without them. | Other capitals, such as É. A www before a space. Which new names are well formed. |
 | Different names get different rows. | An accepted spelling made only of a to z, digits and hyphens reads as exactly those characters, a dot and the usual ending, and no two such spellings share a row. Both assume that Stet's unicode library leaves those characters alone. | That assumption. That the usual ending is the site's. Spellings with any other character. |
-| A name that can't be registered never gets a new row, and never becomes the site. | Every row that a change adds passes the test of a name's parts, and so does a new survey's site. No change alters the site. A name gets its stroke just when it passes or already has a row, and otherwise the survey is untouched. | That the test is the rule above. The parent, and the message. |
+| A name that can't be registered never gets a new row, and never becomes the site. | Every row that a change adds passes the test of a name's parts, and so does a new survey's site. Only starting over changes the site. A name gets its stroke just when it passes or already has a row, and otherwise the survey is untouched. | That this test is the rule in "Which names are accepted". The parent, and the message. |
 | An older survey opens, with every listener, price and mark. | | All of it. |
 | Someone else's name never counts as reaching the site. | The number reached is exactly those who spelled the site or a ticked name. Someone else's name can't be ticked, and loses any tick that it had. | |
 | Undo removes the last stroke, and leaves prices and ticks alone. | It removes that stroke, and changes nothing else in the survey. | |
@@ -74,9 +74,9 @@ and saves their answers, is only tested.
 corrections, removals, budgets and reloads. After each move they compare the rows, the foot and
 Parts B and C with a plain model. Others try those changes just after another tab has saved or
 started again, on an unreadable survey and with storage full. Some go through the page by Tab, print
-a long Part B, add up 1,000 listeners, or enter good and bad amounts in English and German. The print
-layout, the dark colors, Part B's small gauges, and that Print asks the browser to print were checked
-by hand alone.
+a long Part B, add up 1,000 listeners, or enter good and bad amounts in English and German. The
+print layout, the dark colors, Part B's small gauges, and that Print asks the browser to print were
+checked by hand alone.
 
 ## Other things that you'll notice
 
