@@ -7,7 +7,8 @@ It has no server, and keeps the survey in your browser.
 It opens on a sample, so play with that and then press **Start your own**.
 
 - **Tap a row** for each listener. Type a new spelling once, at the foot, and it gets a row.
-- **Tap a row's price** to enter its fee, to mark it as someone else's, or to correct your typing.
+- **Tap a row's price** to give it a price of its own, to say who owns it, or to correct your typing.
+- **Tap a line of the price list** to price every name with that ending at once.
 - **Tick the names to buy,** and the foot shows how the share that reaches the site grows.
 - **Part B** ranks the names by what each listener costs. **Part C** picks the best for a budget.
 - **The ⋯ menu** starts again, copies a summary, prints, and turns the form round for a left hand.
@@ -39,6 +40,31 @@ An older survey may have names that the rule refuses. It opens as it was saved. 
 any other, so it can be ticked and counted, and typing its whole name finds it. Once it's corrected
 or removed, it can't come back. If the site is such a name, a spelling with no ending gets the
 ending of the site's parent.
+
+## Fees and the price list
+
+A misspelling's fee is its own price if it has one, even 0. Otherwise it's the current list price of
+its ending, and its row says "list". With neither, it's unpriced. The row, the bill, Parts B and C
+and the summary all use that fee.
+
+- An ending is everything from a name's first dot, so .uk and .co.uk differ. An older row such as
+  ww.akme.com has the ending .akme.com.
+- An ending has a line if any row has it, the site's included, or if it has a list price. The site's
+  comes first, and the rest are in the alphabetical order of the browser's language.
+- Changing the list never changes an own price, a stroke, a tick or an owner. Undo leaves it alone.
+- The list is saved with the survey, shared by tabs, and printed. The sample and each new survey
+  start with no list prices, and a form that has one isn't blank.
+- If Part B has unpriced names, a budget's answer is followed by their number.
+
+## Owners
+
+A misspelling's owner is "Nobody yet", "Already ours" or "Owned by someone else". Only a name that
+nobody owns can be ticked, billed, ranked in Part B or suggested.
+
+- Listeners who spelled a name of ours reach the site, whatever is ticked. They're in the share
+  before the foot's arrow, and Parts B and C build on that. They aren't "right" or "caught".
+- While any name is ours, even one with no strokes, the foot's bar and legend have a part for it.
+- Changing the owner keeps a row's own price. Going back to "Nobody yet" leaves it unticked.
 
 ## The rules, and how each is checked
 
@@ -97,6 +123,8 @@ checked by hand alone.
 - A price or a budget goes from 0 to 1,000,000, in the currency that was chosen when the survey
   began. Anything else gets "Enter an amount from 0 to 1,000,000, such as 12 or 9.50." A price gets
   that on its slip, at Save. A budget gets it in the foot, at Enter or as you leave the field.
+- The separators in an amount follow the browser's language, though that message doesn't. So `1,200`
+  is accepted in English, and refused in German, where you'd type `1200` or `1200,00`.
 - There's one survey at a time. Starting another asks first, unless it replaces the sample or a
   blank form. The sample is cleared unasked even if you've changed it.
 - A reload drops the budget, and text that wasn't added or saved.
