@@ -58,7 +58,7 @@ pub fn Problem.message(self) -> Text {
     :stray_hyphen => "A hyphen needs letters on both sides."
     :too_long => "That’s too long for a domain name."
     :other => "That can’t be read as a domain name."
-    :under_another(name) => "{name} can't be registered by itself. It's part of {parent(name)}."
+    :under_another(name) => "{name} can’t be registered by itself. It’s part of {parent(name)}."
   }
 }
 

@@ -132,7 +132,7 @@ test "any other name is refused as part of its parent" {
     ("a.b.c.d.efg", "d.efg"),
   )
   :refused(problem) = parse_site("WWW.{name}") else panic("{name} was accepted")
-  expect problem.message() == "{name} can't be registered by itself. It's part of {owner}."
+  expect problem.message() == "{name} can’t be registered by itself. It’s part of {owner}."
 }
 
 test "the other refusals come before that one" {

@@ -68,7 +68,7 @@ test "a name under another is refused, and nothing is recorded" {
   tab = open_tab("/")
   person.start_survey(tab, "acme.com")
   for typed in ["acme", "akme", "ww.akme.com"] { enter(tab, typed) }
-  expect shown_note(tab) == "ww.akme.com can't be registered by itself. It's part of akme.com."
+  expect shown_note(tab) == "ww.akme.com can’t be registered by itself. It’s part of akme.com."
   expect tab.value("New spelling") == "ww.akme.com"
   expect person.rows(tab) == ["acme.com 1", "akme.com 1"]
   expect person.totals(tab)[0] == "1 of 2 listeners"
@@ -83,7 +83,7 @@ test "a country's ending is accepted, and a refusal names the parent" {
   refused = [("ww.acme.co.uk", "acme.co.uk"), ("ww.acme.io", "acme.io"), ("a.co.com", "co.com")]
   for (name, parent) in refused {
     enter(tab, name)
-    expect shown_note(tab) == "{name} can't be registered by itself. It's part of {parent}."
+    expect shown_note(tab) == "{name} can’t be registered by itself. It’s part of {parent}."
   }
 
   enter(tab, "a..b.com")
@@ -96,7 +96,7 @@ test "all of a refusal can be read on a small phone" {
   tab.resize(320, 568)
   for name in ["ww.akme.com", "ww.{"a".repeat(63)}.com"] {
     enter(tab, name)
-    expect shown_note(tab).starts_with("{name} can't be registered")
+    expect shown_note(tab).starts_with("{name} can’t be registered")
     expect not tab.overflows_horizontally(css("#entry-note"))
   }
 }

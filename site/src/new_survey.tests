@@ -105,7 +105,7 @@ test "a survey can't be for a name under another" {
   tab = open_tab("/")
   sample = person.rows(tab)
   start_survey(tab, "shop.acme.com")
-  expect tab.is_visible("shop.acme.com can't be registered by itself. It's part of acme.com.")
+  expect tab.is_visible("shop.acme.com can’t be registered by itself. It’s part of acme.com.")
   expect tab.value("Your domain, spelled correctly") == "shop.acme.com"
   tab.click("Cancel")
   expect person.rows(tab) == sample

@@ -22,7 +22,7 @@ test "an older survey opens and works as it did, but gets no more such rows" wit
   expect person.totals(tab)[0] == "3 of 3 listeners"
   tab.click("Add a stroke to akme.acme.com")
   for typed in ["AKME.acme.com", "akme", "ww.acme.com"] { enter(tab, typed) }
-  expect tab.is_visible("ww.acme.com can't be registered by itself. It's part of acme.com.")
+  expect tab.is_visible("ww.acme.com can’t be registered by itself. It’s part of acme.com.")
   if each(false, true) { tab.reload() }
   expect rows(tab) == ["shop.acme.com 2", "akme.acme.com 3", "akme.com 1"]
   expect person.totals(tab)[0] == "5 of 6 listeners"
@@ -49,7 +49,7 @@ test "no control brings back an older row that another tab has just removed" wit
   theirs = `{"survey":{"site":"shop.acme.com","variants":{"oops.com":{}},"strokes":["oops.com"]}}`
   tab.store(:unsent, "tally", theirs, is_heard: false)
   tab.click(control)
-  expect tab.is_visible("akme.acme.com can't be registered by itself. It's part of acme.com.")
+  expect tab.is_visible("akme.acme.com can’t be registered by itself. It’s part of acme.com.")
   expect tab.value("New spelling") == "akme.acme.com"
   tab.reload()
   expect rows(tab) == ["shop.acme.com 0", "oops.com 1"]

@@ -47,7 +47,7 @@ test "a row can't be corrected to a name under another" {
   tab = open_tab("/")
   retype(tab, "flournthyme.com", "flour.n.thyme.com")
   tab.press("enter")
-  expect tab.is_visible("flour.n.thyme.com can't be registered by itself. It's part of thyme.com.")
+  expect tab.is_visible("flour.n.thyme.com can’t be registered by itself. It’s part of thyme.com.")
   expect tab.value("What they really spelled") == "flour.n.thyme.com"
   tab.click("Cancel")
   expect person.rows(tab)[4..] == ["flournthyme.com 2"] and person.fees(tab)[3] == "$9.50"
