@@ -3,6 +3,7 @@ import fields
 import ./reach { percent }
 import ./survey { Money, Price, Survey }
 
+// `price` is the name's fee, whether that's its own or from the list.
 pub data Offer { name: Text, listeners: Size, price: Price? }
 
 // The names that would bring someone to the site, and that nobody else owns.
@@ -20,13 +21,13 @@ pub fn offers(survey: Survey) -> List<Offer> {
     offer.listeners == survey.count(offer.name) and offer.listeners > 0
   }
 
-  claim every offer in result { offer.price == survey.variants.get(offer.name)?.price }
+  claim every offer in result { offer.price == survey.fee(offer.name) }
 
   var found = List<Offer>()
   for name, variant in survey.variants {
     listeners = survey.count(name)
     if variant.mark != :taken and listeners > 0 {
-      found.push(Offer { name, listeners, price: variant.price })
+      found.push(Offer { name, listeners, price: survey.fee(name) })
     }
   }
 

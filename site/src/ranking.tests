@@ -26,3 +26,12 @@ test "a taken name and an empty row aren't on offer" {
   _ = survey.undo()
   expect steps(survey).is_empty()
 }
+
+test "list prices are ranked and added up with the names' own" {
+  var survey = tallied([("dear.com", 1), ("listed.com", 1), ("cheap.com", 1), ("unpriced.io", 1)])
+  survey.set_price("dear.com", 20)
+  survey.set_price("cheap.com", 1)
+  survey.set_list_price("com", 10)
+  expect steps(survey).map(step => "{step.offer.name} {step.cost else -1}")
+    == ["cheap.com 1.00", "listed.com 11.00", "dear.com 31.00", "unpriced.io -1.00"]
+}

@@ -1,5 +1,5 @@
 // The figures at the foot of the form: who would reach the site, and what that costs.
-import ./survey { Money, Survey, Variant }
+import ./survey { Money, Survey }
 
 // The listeners, split by where their spelling would take them.
 pub data Reach { right: Size, caught: Size, lost: Size, elsewhere: Size }
@@ -46,16 +46,18 @@ pub proof fn a_taken_name_never_reaches_the_site(survey: Survey, name: Str) {
 pub data Bill { names: Size, unpriced: Size, total: Money }
 
 pub fn Bill.of(survey: Survey) -> Bill {
-  spec variants = survey.variants.values()
-  claim result.names == variants.count(row => row.mark == :ticked)
-  claim result.unpriced == variants.count(row => row.mark == :ticked and row.price is none)
-  claim result.total == variants.sum(row => if row.mark == :ticked { row.price else 0 } else { 0 })
+  spec rows = survey.variants.entry_list()
+  claim result.names == rows.count(row => row.value.mark == :ticked)
+  claim result.unpriced
+    == rows.count(row => row.value.mark == :ticked and survey.fee(row.key) is none)
+  claim result.total
+    == rows.sum(row => if row.value.mark == :ticked { survey.fee(row.key) else 0 } else { 0 })
 
-  ticked = survey.variants.values().filter(variant => variant.mark == :ticked)
+  ticked = survey.variants.entry_list().filter(row => row.value.mark == :ticked)
   Bill {
     names: ticked.size,
-    unpriced: ticked.count(variant => variant.price is none),
-    total: ticked.sum(variant => variant.price else 0),
+    unpriced: ticked.count(row => survey.fee(row.key) is none),
+    total: ticked.sum(row => survey.fee(row.key) else 0),
   }
 }
 

@@ -86,9 +86,10 @@ view TickBox(name: Text, mark: Mark) {
 view FeeButton(name: Text, variant: Variant) {
   var is_open = false
   live is_taken = variant.mark == :taken
+  live price = saved.form.fee(name)
   live fee = if @is_taken {
     "Taken"
-  } else if variant.price is some(price) {
+  } else if @price is some(price) {
     saved.currency.format(price)
   } else {
     "Price?"
@@ -103,7 +104,7 @@ view FeeButton(name: Text, variant: Variant) {
   >
     <span
       class={
-        if @is_taken { "stamp" } else if variant.price is none { "blank" } else { "price typed" }
+        if @is_taken { "stamp" } else if @price is none { "blank" } else { "price typed" }
       }
     >
       {@fee}

@@ -17,12 +17,15 @@ pub fn Sheet.start_over(
   prices_in: Currency,
   agreed: Survey?,
 ) -> Bool {
-  spec was_blank = (old @survey).strokes.size == 0 and (old @survey).variants.size == 0
+  spec was_blank = (old @survey).strokes.size == 0
+    and (old @survey).variants.size == 0
+    and (old @survey).list_prices.size == 0
   claim result == (was_blank or old @is_sample or agreed == old @survey)
   claim if result {
     @survey.site == site
       and @survey.strokes.size == 0
       and @survey.variants.size == 0
+      and @survey.list_prices.size == 0
       and @currency == prices_in
       and not @is_sample
   } else {

@@ -1,7 +1,7 @@
 // The form as plain text, for a message to whoever signs off the fees.
 import ./currency { Currency }
 import ./reach { Bill, Reach }
-import ./survey { Survey, Variant }
+import ./survey { Survey }
 import ./wording
 
 pub fn write(survey: Survey, currency: Currency) -> Text {
@@ -13,7 +13,7 @@ pub fn write(survey: Survey, currency: Currency) -> Text {
     "{split.right} × {survey.site} (our name)",
   ]
   for name in survey.variants.keys().sorted_by(name => -survey.count(name)) {
-    lines.push("{survey.count(name)} × {name} ({terms(survey.variants[name], currency)})")
+    lines.push("{survey.count(name)} × {name} ({terms(survey, name, currency)})")
   }
 
   lines.extend(["", "Would reach the site: {wording.reached(split)} ({split.share()}%)."])
@@ -21,9 +21,9 @@ pub fn write(survey: Survey, currency: Currency) -> Text {
   lines.join("\n")
 }
 
-fn terms(variant: Variant, currency: Currency) -> Text {
-  fee = variant.price.map(price => "{currency.format(price)} a year") else "no price yet"
-  match variant.mark {
+fn terms(survey: Survey, name: Str, currency: Currency) -> Text {
+  fee = survey.fee(name).map(price => "{currency.format(price)} a year") else "no price yet"
+  match survey.variants[name].mark {
     :open => fee
     :ticked => "ticked to buy, {fee}"
     :taken => "owned by someone else"

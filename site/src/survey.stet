@@ -17,6 +17,8 @@ pub type Survey {
   pub readonly variants: Map<Text, Variant>,
   // What each listener spelled, oldest first. Every count is worked out from this.
   pub readonly strokes: List<Text>,
+  // The yearly price of each ending that has one. An ending is written as in "co.uk".
+  pub readonly list_prices: Map<Text, Price> = Map(),
 }
   // Reading a saved survey tests these. Each row's name is tested once, and not for every stroke.
   claim is_domain(@site) and every name, _ in @variants { is_domain(name) }
@@ -27,6 +29,7 @@ pub type Survey {
     @site == old @site
       and every name, _ in @variants { (old @variants).has(name) or is_registrable(name) }
   }
+  claim every method except [set_list_price] { identical(@list_prices, old @list_prices) }
 
 pub Survey is Json
 
@@ -54,7 +57,9 @@ pub fn Survey.has_row(self, name: Str) -> Bool {
   name == @site or @variants.has(name)
 }
 
-pub fn Survey.is_blank(self) -> Bool { @strokes.is_empty() and @variants.is_empty() }
+pub fn Survey.is_blank(self) -> Bool {
+  @strokes.is_empty() and @variants.is_empty() and @list_prices.is_empty()
+}
 
 pub fn Survey.count(self, name: Str) -> Size { @strokes.count(stroke => stroke == name) }
 
@@ -62,6 +67,20 @@ pub fn Survey.is_marked(self, name: Str, mark: Mark) -> Bool {
   claim result == any known, variant in @variants { known == name and variant.mark == mark }
 
   @variants.get(name) is some(variant) and variant.mark == mark
+}
+
+pub fn Survey.list_price(self, name: Str) -> Price? { @list_prices.get(domain.ending(name)) }
+
+// What a misspelling costs a year. Whatever shows a fee or adds fees up gets them here.
+pub fn Survey.fee(self, name: Str) -> Price? {
+  claim every known, variant in @variants {
+    if known == name {
+      result
+        == if variant.price is none { @list_prices.get(domain.ending(name)) } else { variant.price }
+    }
+  }
+
+  if @variants.get(name)?.price is some(own) { own } else { @list_price(name) }
 }
 
 // Counts one more listener, and starts a row if the spelling is new. Returns false if it's new and
@@ -127,6 +146,20 @@ pub fn Survey.set_price(edit self, name: Str, price: Price?) {
   claim if @variants.get(name) is some(variant) { variant.price == price }
 
   if edit @variants.get(name) is some(variant) { variant.price = price }
+}
+
+pub fn Survey.set_list_price(edit self, ending: Str, price: Price?) {
+  claim @site == old @site and @strokes == old @strokes and identical(@variants, old @variants)
+  claim @list_prices.get(ending) == price
+  claim every other: Text {
+    other == ending or @list_prices.get(other) == (old @list_prices).get(other)
+  }
+
+  if price is some(amount) {
+    @list_prices[ending] = amount
+  } else {
+    @list_prices.swap_remove(ending)
+  }
 }
 
 // Marking a name as taken removes its tick.

@@ -15,6 +15,26 @@ test "undoing a row's only stroke keeps its price and tick" {
   expect survey.variants.get("akme.com") == Variant { price: 12.50, mark: :ticked }
 }
 
+test "a fee is the name's own price, even 0, or else the list price of its whole ending" {
+  names = ["own.uk", "free.uk", "listed.uk", "other.co.uk", "akme.com"]
+  var survey = tallied(names.map(name => (name, 1)))
+  survey.set_price("own.uk", 20)
+  survey.set_price("free.uk", 0)
+  survey.set_list_price("uk", 5)
+  survey.set_list_price("com", 0)
+  expect names.map(name => survey.fee(name)) == [some(20), some(0), some(5), none, some(0)]
+  survey.set_list_price("uk", none)
+  expect names.map(name => survey.fee(name)) == [some(20), some(0), none, none, some(0)]
+}
+
+test "a form with only a list price isn't blank, until that's cleared" {
+  var survey = tallied([])
+  survey.set_list_price("io", 0)
+  expect not survey.is_blank()
+  survey.set_list_price("io", none)
+  expect survey.is_blank()
+}
+
 test "a taken name loses its tick, and can't get another" {
   var survey = tallied([("akme.com", 1)])
   survey.set_ticked("akme.com", true)
