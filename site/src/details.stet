@@ -1,9 +1,9 @@
 // The slip for one misspelling: its price, and whether someone else owns it.
-import editing { Draft }
+import ./price_form { PriceForm }
 import ./respell { RespellForm }
 import ./saved
 import ./slip { Slip }
-import ./survey { Variant, price_wanted }
+import ./survey { Price, Variant }
 
 pub view Details(name: Text, variant: Variant, on.close) {
   var is_respelling = false
@@ -31,42 +31,12 @@ view TermsForm(name: Text, variant: Variant, on.close) {
   var shown = saved.Terms { price: variant.price, is_taken: variant.mark == :taken }
   var is_taken = @shown.is_taken
 
-  // A draft can hold text that isn't a price, which lets Save say what's wanted.
-  var price = Draft.of(@shown.price)
-  var is_refused = false
-
-  fn save() {
-    @is_refused = @price.is_on() and @price.value() is none
-    if @is_refused {
-      Window.focus("price")
-      return
-    }
-
-    saved.amend_terms(name, @shown, saved.Terms { price: @price.value(), is_taken: @is_taken })
-    on.close()
+  fn save(price: Price?) {
+    saved.amend_terms(name, @shown, saved.Terms { price, is_taken: @is_taken })
   }
 
-  <form on.submit={save()}>
-    <label>
-      "Price a year, in {saved.currency.code}"
-      <input
-        id="price"
-        class="typed"
-        inputmode="decimal"
-        autofocus
-        autocomplete="off"
-        placeholder="Not known"
-        aria-invalid={@is_refused}
-        value={edit @price}
-        on.input={@is_refused = false}
-      />
-    </label>
-    if @is_refused { <small class="problem" role="alert">{price_wanted}</small> }
+  <PriceForm shown={@shown.price} on.save={save(value)} on.close={on.close()}>
     <label><input type="checkbox" checked={edit @is_taken}/>"Owned by someone else"</label>
     <small class="aside">"Someone else’s name never counts as reaching the site."</small>
-    <footer>
-      <button type="button" on.click={on.close()}>"Cancel"</button>
-      <button class="primary">"Save"</button>
-    </footer>
-  </form>
+  </PriceForm>
 }
