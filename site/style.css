@@ -20,6 +20,9 @@
   --font-typed: ui-monospace, Menlo, Consolas, "Liberation Mono", monospace;
   --radius: 3px;
   --margin: 0.875rem;
+  --tick-width: 3rem;
+  --fee-width: 4.25rem;
+  --margin-line: 3px double color-mix(in srgb, var(--red-pen) 45%, transparent);
 }
 
 @media print {
@@ -75,6 +78,17 @@ input.typed:placeholder-shown { font-family: var(--font-sans) }
   background: var(--print);
   color: var(--paper);
 }
+
+/* A price in the margin, and the dotted line that waits for one. */
+.price, .blank {
+  min-width: 3rem;
+  border-bottom: 1px dotted var(--faint);
+  font-size: 0.875rem;
+  text-align: center;
+}
+
+.price { color: var(--pen); font-weight: 700 }
+.blank { color: var(--faint); font-style: italic }
 
 .stamp {
   display: inline-block;

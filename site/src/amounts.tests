@@ -1,4 +1,4 @@
-// The two fields that take an amount: a row's price, and the budget.
+// The fields that take an amount: a row's price, a list price, and the budget.
 import test_tabs { css, open_blank_tab, open_tab, role, wait }
 import ./person { fees, set_price }
 
@@ -36,23 +36,33 @@ const entries: List<(Text, List<Text>, List<Text>)> = [
   ("de", ["1200,00", "1200.0"], ["-1,50", "1,200", "1.200"]),
 ]
 
+type Field = own_price | list_price | budget
+
 test "every amount is either taken or told what's wanted, in each field and language" {
-  set_time_limit(2m)
+  set_time_limit(4m)
   (language, taken, refused) = entries[each(0..entries.size)]
-  is_price = each(false, true)
+  field = Field.all[each(0..3)]
   tab = open_blank_tab()
   tab.set_language(language)
   tab.visit("/")
   for typed in taken + refused {
     tab.reload()
-    set_price(tab, "flournthyme.com", if is_price { "" } else { "1143" })
-    if is_price {
-      set_price(tab, "flournthyme.com", typed)
-      expect fees(tab)[3] == if taken.has(typed) { "$1,200" } else { "Price?" }
-    } else {
-      tab.type("Most to spend a year, in USD", typed)
-      tab.press("enter")
-      expect tab.is_visible("87% for $1,200 a year.") == taken.has(typed)
+    shown = if taken.has(typed) { "$1,200" } else { "Price?" }
+    match field {
+      :own_price => {
+        for price in ["", typed[..]] { set_price(tab, "flournthyme.com", price) }
+        expect fees(tab)[3] == shown
+      }
+      :list_price => {
+        for price in ["", typed[..]] { person.set_list_price(tab, ".com", price) }
+        expect person.price_list(tab) == [".com {shown}"]
+      }
+      :budget => {
+        set_price(tab, "flournthyme.com", "1143")
+        tab.type("Most to spend a year, in USD", typed)
+        tab.press("enter")
+        expect tab.is_visible("87% for $1,200 a year.") == taken.has(typed)
+      }
     }
 
     expect tab.is_visible(wanted) == refused.has(typed)

@@ -5,6 +5,7 @@ import widgets/toasts
 import ./entry { Entry }
 import ./new_survey { NewSurvey }
 import ./planner { Planner }
+import ./price_list { PriceList }
 import ./rows { Rows }
 import ./saved
 import ./survey { price_wanted }
@@ -21,7 +22,7 @@ claim before saved.start_over(_, _, agreed) {
 view Page() {
   <main class="paper" class.left-handed={saved.is_left_handed}>
     <div class="parts">
-      <div><Masthead/><Rows/></div>
+      <div><Masthead/><Rows/><PriceList/></div>
       <div class="findings"><Verdict/><Planner/></div>
     </div>
     <footer class="foot">

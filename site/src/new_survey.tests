@@ -77,6 +77,9 @@ test "a yes to clearing one survey doesn't clear the one that has taken its plac
 
 // Each differs from the one before in just one thing.
 const saved_work: List<Text> = [
+  `{"survey":{"site":"a.com","variants":{},"strokes":[],"list_prices":{"com":5}}}`,
+  `{"survey":{"site":"a.com","variants":{},"strokes":[],"list_prices":{"com":6}}}`,
+  `{"survey":{"site":"a.com","variants":{"c.com":{}},"strokes":[],"list_prices":{"com":6}}}`,
   `{"survey":{"site":"a.com","variants":{"c.com":{}},"strokes":[]}}`,
   `{"survey":{"site":"a.com","variants":{"c.com":{"price":5}},"strokes":[]}}`,
   `{"survey":{"site":"a.com","variants":{"c.com":{"price":5}},"strokes":["c.com"]}}`,
@@ -85,7 +88,7 @@ const saved_work: List<Text> = [
 ]
 
 test "whatever another tab saves, and whenever, it's kept until a later question gets a yes" {
-  set_time_limit(2m)
+  set_time_limit(4m)
   tab = open_tab("/")
   (at, is_heard, is_asking) = (each(0..saved_work.size), each(true, false), each(true, false))
   if is_asking {

@@ -23,6 +23,18 @@ pub fn set_price(tab: BrowserTab, name: Str, price: Str) {
   tab.click("Save")
 }
 
+// Each line of the price list as "ending price".
+pub fn price_list(tab: BrowserTab) -> List<Text> {
+  (endings, prices) = (tab.texts(css(".ending")), tab.texts(css(".amount")))
+  List.filled_by(endings.size, i => "{endings[i]} {prices[i]}")
+}
+
+pub fn set_list_price(tab: BrowserTab, ending: Str, price: Str) {
+  tab.click("List price of {ending}")
+  tab.type(css("dialog [inputmode=decimal]"), price)
+  tab.click("Save")
+}
+
 pub fn retype(tab: BrowserTab, name: Str, typed: Str) {
   tab.click("Price and owner of {name}")
   tab.click("I mistyped this row")

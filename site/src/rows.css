@@ -1,9 +1,3 @@
-section {
-  --tick-width: 3rem;
-  --fee-width: 4.25rem;
-  --margin-line: 3px double color-mix(in srgb, var(--red-pen) 45%, transparent);
-}
-
 ul {
   margin: 0;
   padding: 0;
@@ -71,10 +65,7 @@ label.tick {
 }
 
 button.fee { border-radius: 0; outline-offset: -3px }
-.price, .blank { min-width: 3rem; border-bottom: 1px dotted var(--faint); font-size: 0.875rem }
-.price { color: var(--pen); font-weight: 700 }
 .long .price { font-size: 0.6875rem; letter-spacing: -0.05em }
-.blank { color: var(--faint); font-style: italic }
 
 .tally {
   flex: 1;

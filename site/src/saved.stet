@@ -23,6 +23,7 @@ live left_handed = storage.slot("left-handed", false)
 pub live is_left_handed = @left_handed.value
 pub live is_unsaved = @slot.has_failed
 pub live is_sample = @slot.value.is_sample
+pub live heading = @slot.value.heading()
 pub live form = @slot.value.survey
 pub live currency = @slot.value.currency
 pub live split = Reach.of(@form)
@@ -47,7 +48,7 @@ task guard_unsaved_work {
 // A tab that has been asleep may still show a survey that another tab has replaced. So every change
 // goes through here, and is made only to the survey that it was meant for.
 fn change<R: Owned>(make_change: pure fn(edit Survey) -> R) -> ignorable R? {
-  shown = @slot.value.heading()
+  shown = copy @heading
   @slot.read_again()
   if @is_unreadable {
     toasts.show("That wasn’t recorded, since it would replace your saved survey.")
@@ -83,6 +84,10 @@ pub fn set_ticked(name: Text, is_ticked: Bool) {
 }
 
 pub fn tick_only(names: [Text]) { change(survey => survey.tick_only(names)) }
+
+pub fn set_list_price(ending: Text, price: Price?) {
+  change(survey => survey.set_list_price(ending, price))
+}
 
 // What the registrar says of a name.
 pub data Terms { price: Price?, is_taken: Bool }

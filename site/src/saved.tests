@@ -33,13 +33,20 @@ test "a tap keeps a stroke that another tab has saved at the same moment" {
 }
 
 test "no other change loses a stroke that another tab has saved at the same moment" {
-  control =
-    each("Add", "Buy b.com", "Tick only these", "Save", "Remove this empty row", "Correct it")
+  control = each(
+    "Add",
+    "Buy b.com",
+    "Tick only these",
+    "Save",
+    list_save,
+    "Remove this empty row",
+    "Correct it",
+  )
   tab = ready_to_press(control)
   theirs = shown_survey.replace(`["b.com"]`, `["b.com","c.com"]`)
   tab.store(:unsent, "tally", theirs, is_heard: false)
   expect person.rows(tab).has("c.com 0")
-  tab.click(control)
+  press(tab, control)
   tab.reload()
   expect person.rows(tab).has("c.com 1")
 }
@@ -99,6 +106,11 @@ test "a tap in a tab that slept on the sample adds no listener to a real survey"
 const shown_survey =
   `{"survey":{"site":"a.com","variants":{"b.com":{"price":5},"c.com":{}},"strokes":["b.com"]}}`
 
+// Two slips have a button called Save.
+const list_save = "Save, in the price list"
+
+fn press(tab: BrowserTab, control: Str) { tab.click(control.cut(',').0) }
+
 // Every control that changes `shown_survey`.
 const changing_controls: List<Text> = [
   "Add a stroke to b.com",
@@ -107,6 +119,7 @@ const changing_controls: List<Text> = [
   "Buy b.com",
   "Tick only these",
   "Save",
+  list_save,
   "Remove this empty row",
   "Correct it",
 ]
@@ -121,6 +134,10 @@ fn ready_to_press(control: Str) -> BrowserTab {
       tab.click("Price and owner of c.com")
       tab.type("Price a year, in USD", "7")
       tab.click("Owned by someone else")
+    }
+    saved.list_save => {
+      tab.click("List price of .com")
+      tab.type("Price a year, in USD", "7")
     }
     "Correct it" => {
       tab.click("Price and owner of b.com")
@@ -142,7 +159,7 @@ test "no change that was meant for one survey is made to another" {
     shown_survey.replace(`]}}`, `]},"currency":"inr"}`),
   )
   tab.store(:unsent, "tally", theirs, is_heard: false)
-  tab.click(control)
+  press(tab, control)
   expect tab.stored(:unsent, "tally") == theirs
   expect tab.is_visible("That wasn’t recorded, since another tab has started a new survey.")
 }
@@ -170,7 +187,7 @@ test "no change replaces a survey that can't be read" {
   control = changing_controls[each(0..changing_controls.size)]
   tab = ready_to_press(control)
   tab.store(:unsent, "tally", unreadable_survey, is_heard: false)
-  tab.click(control)
+  press(tab, control)
   tab.reload()
   for on_sample in ["Add a stroke to flourandtime.com", "Buy flournthyme.com", "Undo"] {
     tab.click(on_sample)
@@ -205,7 +222,7 @@ test "after any change that can't be saved, the foot says so until a save has wo
   tab = ready_to_press(control)
   tab.set_storage_full(true)
   for pressed in [control, "Add a stroke to a.com"] {
-    tab.click(pressed)
+    press(tab, pressed)
     expect tab.has_text(css(".foot"), "isn’t saved")
   }
 
