@@ -35,7 +35,7 @@ view TermsForm(name: Text, variant: Variant, on.close) {
     saved.amend_terms(name, @shown, saved.Terms { price, is_taken: @is_taken })
   }
 
-  <PriceForm shown={@shown.price} on.save={save(value)} on.close={on.close()}>
+  <PriceForm shown={@shown.price} list_price={saved.form.list_price(name)} on.save={save(value)} on.close={on.close()}>
     <label><input type="checkbox" checked={edit @is_taken}/>"Owned by someone else"</label>
     <small class="aside">"Someone else’s name never counts as reaching the site."</small>
   </PriceForm>

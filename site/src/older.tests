@@ -1,4 +1,5 @@
-// Surveys that were saved when a name under another could still have a row, or be the site.
+// Surveys that were saved before there was a price list, or when a name under another could still
+// have a row or be the site.
 import json
 import test_tabs { BrowserTab, open_tab }
 import ./person { enter, rows }
@@ -27,6 +28,37 @@ test "an older survey opens and works as it did, but gets no more such rows" wit
   expect rows(tab) == ["shop.acme.com 2", "akme.acme.com 3", "akme.com 1"]
   expect person.totals(tab)[0] == "5 of 6 listeners"
   expect person.fees(tab) == ["$12", "Price?"] and tab.is_checked("Buy akme.acme.com")
+}
+
+test "an older row's ending is everything from its first dot" with test_tabs {
+  tab = open_shop_survey()
+  enter(tab, "akme")
+  person.set_price(tab, "akme.acme.com", "")
+  person.set_list_price(tab, ".com", "10")
+  expect person.price_list(tab) == [".acme.com Price?", ".com $10"]
+  expect person.fees(tab) == ["Price?", "$10 list"]
+}
+
+// As the page wrote it just before it had a price list.
+const unlisted_survey = `{"survey":{"site":"acme.com","variants":{`
+  + `"akme.com":{"price":12.00,"mark":"ticked"},`
+  + `"acmy.com":{"mark":"ticked"},"acne.com":{"mark":"taken"}},`
+  + `"strokes":["acme.com","akme.com","acmy.com","acne.com"]},`
+  + `"currency":"usd","is_sample":false}`
+
+test "a survey from before the price list opens as it was, and can be given one" with test_tabs {
+  tab = open_tab("/")
+  tab.store(:unsent, "tally", unlisted_survey)
+  tab.reload()
+  expect rows(tab) == ["acme.com 1", "akme.com 1", "acmy.com 1", "acne.com 1"]
+  expect person.fees(tab) == ["$12", "Price?", "Taken"]
+    and person.price_list(tab) == [".com Price?"]
+  expect person.totals(tab)
+    == ["3 of 4 listeners", "25% → 75%", "2 ticks catch 2 more for $12 a year, plus 1 unpriced."]
+  person.set_list_price(tab, ".com", "10")
+  expect person.fees(tab) == ["$12", "$10 list", "Taken"]
+  expect person.totals(tab)
+    == ["3 of 4 listeners", "25% → 75%", "2 ticks catch 2 more for $22 a year."]
 }
 
 test "a row can be corrected to an older row, or to an older site" with test_tabs {

@@ -15,6 +15,17 @@ pub fn enter(tab: BrowserTab, spelling: Str) {
 // The foot's count, its share and its bill.
 pub fn totals(tab: BrowserTab) -> List<Text> { tab.texts(css(".reached, .share, .bill")) }
 
+// Each line of Part B as "name total share".
+pub fn ranking(tab: BrowserTab) -> List<Text> {
+  tab.texts(css(".offer, .cost, table b")).chunks(3).map(cells => cells.join(" "))
+}
+
+pub fn summary(tab: BrowserTab) -> List<Text> {
+  tab.click("More")
+  tab.click("Copy a summary")
+  (tab.copied() else "").lines().map(line => Text(line))
+}
+
 pub fn fees(tab: BrowserTab) -> List<Text> { tab.texts(css("button.fee")) }
 
 pub fn set_price(tab: BrowserTab, name: Str, price: Str) {

@@ -3,8 +3,8 @@ import editing { Draft }
 import ./saved
 import ./survey { Price, price_wanted }
 
-// The children go between the field and the buttons.
-pub view PriceForm(shown: Price?, children: view(), on.save: Price?, on.close) {
+// `list_price` is what applies if the field is left empty. The children go above the buttons.
+pub view PriceForm(shown: Price?, list_price: Price? = none, children: view(), on.save: Price?, on.close) {
   // A draft can hold text that isn't a price, which lets Save say what's wanted.
   var price = Draft.of(shown)
   var is_refused = false
@@ -29,13 +29,17 @@ pub view PriceForm(shown: Price?, children: view(), on.save: Price?, on.close) {
         inputmode="decimal"
         autofocus
         autocomplete="off"
-        placeholder="Not known"
+        placeholder={if list_price is none { "Not known" } else { none }}
+        aria-describedby={if list_price is none { none } else { "list-price" }}
         aria-invalid={@is_refused}
         value={edit @price}
         on.input={@is_refused = false}
       />
     </label>
     if @is_refused { <small class="problem" role="alert">{price_wanted}</small> }
+    if list_price is some(amount) {
+      <small id="list-price">"Leave empty for the list price, {saved.currency.format(amount)}."</small>
+    }
     children()
     <footer>
       <button type="button" on.click={on.close()}>"Cancel"</button>

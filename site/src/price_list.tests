@@ -1,5 +1,5 @@
 import test_tabs { BrowserTab, css, open_tab, role }
-import ./person { enter, price_list, set_list_price, start_survey }
+import ./person { enter, fees, price_list, set_list_price, set_price, start_survey }
 
 with test_tabs
 
@@ -8,6 +8,84 @@ fn survey_of_acme(spellings: [Str]) -> BrowserTab {
   start_survey(tab, "acme.com")
   for spelling in spellings { enter(tab, spelling) }
   tab
+}
+
+// Six listeners, with .com at $12 and .uk at $5.
+fn priced_by_ending() -> BrowserTab {
+  tab = survey_of_acme(["acme", "akme", "akme", "acmy", "acme.uk", "acme.co.uk"])
+  expect price_list(tab) == [".com Price?", ".co.uk Price?", ".uk Price?"]
+  set_list_price(tab, ".com", "12")
+  set_list_price(tab, ".uk", "5")
+  tab
+}
+
+fn bill(tab: BrowserTab) -> Text { person.totals(tab)[2] }
+
+test "a list price is the fee in the rows, in Parts B and C and in the summary" {
+  tab = priced_by_ending()
+  expect fees(tab) == ["$12 list", "$12 list", "$5 list", "Price?"]
+  expect person.ranking(tab)
+    == ["acme.uk $5 33%", "akme.com $17 67%", "acmy.com $29 83%", "acme.co.uk ? 100%"]
+  tab.type("Most to spend a year, in USD", "17")
+  expect tab.texts(css(".suggestion p"))
+    == ["Buy akme.com and acme.uk, and reach 67% for $17 a year."]
+  tab.click("Tick only these")
+  expect person.summary(tab)[3..7] == [
+    "2 × akme.com (ticked to buy, $12 a year)",
+    "1 × acmy.com ($12 a year)",
+    "1 × acme.uk (ticked to buy, $5 a year)",
+    "1 × acme.co.uk (no price yet)",
+  ]
+}
+
+test "a row follows the list until it has a price of its own, even one that's the same, or 0" {
+  tab = priced_by_ending()
+  for name in ["akme.com", "acmy.com"] { tab.click("Buy {name}") }
+  set_price(tab, "acmy.com", "12")
+  tab.click("Price and owner of akme.com")
+  tab.click("Save")
+  set_list_price(tab, ".com", "15")
+  expect fees(tab)[..2] == ["$15 list", "$12"]
+  expect bill(tab) == "2 ticks catch 3 more for $27 a year."
+  set_price(tab, "acmy.com", "0")
+  expect bill(tab) == "2 ticks catch 3 more for $15 a year."
+  set_price(tab, "acmy.com", "")
+  expect bill(tab) == "2 ticks catch 3 more for $30 a year."
+  set_list_price(tab, ".com", "")
+  expect bill(tab) == "2 ticks catch 3 more, with no price yet."
+}
+
+test "a row's slip gives its ending's list price, and keeps it out of the field" {
+  tab = priced_by_ending()
+  set_price(tab, "acmy.com", "99")
+  for (name, in_field, hints) in [
+    ("akme.com", "", "Leave empty for the list price, $12."),
+    ("acmy.com", "99.00", "Leave empty for the list price, $12."),
+    ("acme.uk", "", "Leave empty for the list price, $5."),
+    ("acme.co.uk", "", ""),
+  ] {
+    tab.click("Price and owner of {name}")
+    expect tab.value("Price a year, in USD") == in_field
+    expect tab.texts(css("#list-price")).join("") == hints
+    tab.click("Cancel")
+  }
+}
+
+test "new and corrected rows get the list price, which outlasts Undo, a refusal and a reload" {
+  tab = priced_by_ending()
+  enter(tab, "ackme")
+  tab.click("Undo")
+  set_price(tab, "acmy.com", "99")
+  person.retype(tab, "acmy.com", "acmy.uk")
+  tab.click("Correct it")
+  set_list_price(tab, ".com", "-5")
+  expect tab.is_visible("Enter an amount from 0 to 1,000,000, such as 12 or 9.50.")
+  tab.click("Cancel")
+  if each(false, true) { tab.reload() }
+  expect person.rows(tab)
+    == ["acme.com 1", "akme.com 2", "acme.uk 1", "acme.co.uk 1", "ackme.com 0", "acmy.uk 1"]
+  expect fees(tab) == ["$12 list", "$5 list", "Price?", "$12 list", "$5 list"]
+  expect price_list(tab) == [".com $12", ".co.uk Price?", ".uk $5"]
 }
 
 test "the site's ending comes first, and the rest once each, alphabetically" {

@@ -64,8 +64,9 @@ label.tick {
   stroke-linejoin: round;
 }
 
-button.fee { border-radius: 0; outline-offset: -3px }
+button.fee { gap: 0; border-radius: 0; outline-offset: -3px }
 .long .price { font-size: 0.6875rem; letter-spacing: -0.05em }
+.source { color: var(--faint); font-size: 0.75rem; font-style: italic }
 
 .tally {
   flex: 1;

@@ -87,6 +87,7 @@ view FeeButton(name: Text, variant: Variant) {
   var is_open = false
   live is_taken = variant.mark == :taken
   live price = saved.form.fee(name)
+  live is_listed = not @is_taken and variant.price is none and @price is not none
   live fee = if @is_taken {
     "Taken"
   } else if @price is some(price) {
@@ -99,7 +100,7 @@ view FeeButton(name: Text, variant: Variant) {
     class="plain fee"
     class.long={@fee.char_count() > 7}
     aria-label="Price and owner of {name}"
-    aria-description={@fee}
+    aria-description={if @is_listed { "{@fee}, list price" } else { @fee }}
     on.click={@is_open = true}
   >
     <span
@@ -109,6 +110,7 @@ view FeeButton(name: Text, variant: Variant) {
     >
       {@fee}
     </span>
+    if @is_listed { " " <small class="source">"list"</small> }
   </button>
   if @is_open {
     <Details name={name} variant={variant} on.close={@is_open = false}/>
