@@ -27,6 +27,8 @@ input:invalid { border-color: var(--red-pen); color: var(--red-pen) }
   overflow-wrap: anywhere;
 }
 
+.suggestion .left-out { color: var(--red-pen); font-size: 1rem; font-style: italic }
+
 b { color: var(--pen) }
 button { width: 100%; min-height: 3rem }
 

@@ -8,6 +8,7 @@ import ./survey { Price }
 pub view Planner() {
   var limit: Price? = none
   live offers = ranking.offers(saved.form)
+  live unpriced = @offers.count(offer => offer.price is none)
 
   if @offers.any(offer => offer.price is not none) {
     <section aria-labelledby="part-c">
@@ -17,7 +18,7 @@ pub view Planner() {
         <input class="typed" inputmode="decimal" autocomplete="off" value={edit @limit}/>
       </label>
       if @limit is some(limit) {
-        <Suggestion basket={budget.best_basket(@offers, limit)}/>
+        <Suggestion basket={budget.best_basket(@offers, limit)} unpriced={@unpriced}/>
       } else {
         <p class="hint">"Enter an amount, to see which names catch the most listeners for it."</p>
       }
@@ -25,7 +26,7 @@ pub view Planner() {
   }
 }
 
-view Suggestion(basket: Basket) {
+view Suggestion(basket: Basket, unpriced: Int) {
   live names = basket.names()
   live share = basket.share(saved.form)
   live is_ticked =
@@ -39,6 +40,11 @@ view Suggestion(basket: Basket) {
         "Buy {locale.list(@names)}, and reach "
         <b>"{@share}% for {saved.currency.format(basket.cost)} a year."</b>
       </p>
+    }
+    if unpriced > 0 {
+      <p class="left-out">"Not considered: {unpriced} unpriced."</p>
+    }
+    if not @names.is_empty() {
       <button class="primary" disabled={@is_ticked} on.click={saved.tick_only(copy @names)}>
         if @is_ticked { "That’s what’s ticked" } else { "Tick only these" }
       </button>

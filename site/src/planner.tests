@@ -37,3 +37,17 @@ test "the suggestion follows the strokes as they're undone" {
   tab.click("Undo")
   expect tab.count(css(".suggestion")) == 0
 }
+
+test "either answer is followed by the number of Part B's names that have no price" {
+  tab = open_tab("/")
+  for spelling in ["floor", "flour.io", "undone"] { person.enter(tab, spelling) }
+  tab.click("Undo")
+  (limit, answer) = each(
+    ("1", "That isn’t enough for any name that has a price."),
+    ("10", "Buy flournthyme.com, and reach 41% for $9.50 a year."),
+  )
+  tab.type("Most to spend a year, in USD", limit)
+  expect tab.texts(css(".suggestion p")) == [answer, "Not considered: 2 unpriced."]
+  for ending in [".com", ".io"] { person.set_list_price(tab, ending, "50") }
+  expect tab.texts(css(".suggestion p")) == [answer]
+}

@@ -209,13 +209,16 @@ fn check_ranking(tab: BrowserTab, form: Model) {
 
 fn suggestion_lines(form: Model) -> List<Text> {
   rows = form.suggestion() else return []
-  if rows.is_empty() { return ["That isn’t enough for any name that has a price."] }
+  unpriced = form.ranking().count(row => row.cents is none)
+  left_out: List<Text> = if unpriced > 0 { ["Not considered: {unpriced} unpriced."] } else { [] }
+  if rows.is_empty() {
+    return ["That isn’t enough for any name that has a price."] + left_out
+  }
 
   names = listed(rows.map(row => row.name.address()))
-  [
-    "Buy {names}, and reach {share_with(form, rows)} for {dollars(fees(rows))} a year.",
-    if rows == form.ticked() { "That’s what’s ticked" } else { "Tick only these" },
-  ]
+  answer = "Buy {names}, and reach {share_with(form, rows)} for {dollars(fees(rows))} a year."
+  button: Text = if rows == form.ticked() { "That’s what’s ticked" } else { "Tick only these" }
+  [answer] + left_out + [button]
 }
 
 fn listed(names: [Text]) -> Text {
