@@ -124,9 +124,7 @@ dialog.slip {
   font-weight: 700;
 }
 
-.slip :is(button, select, input:not([type=checkbox])) { min-height: 3rem; font-size: 1rem }
-.slip label:has([type=checkbox]) { min-height: 2.75rem; align-items: center; font-size: 1rem }
-.slip [type=checkbox] { width: 1.5rem; height: 1.5rem; margin-block: 0 }
+.slip :is(button, select, input:not([type=radio])) { min-height: 3rem; font-size: 1rem }
 .slip footer button { flex: 1 }
 
 .slip .link {

@@ -11,7 +11,7 @@
 .parts { flex: 1; padding-bottom: 1.5rem }
 
 /* Whatever is focused or scrolled to stays clear of the foot. */
-.parts :global(*) { scroll-margin-bottom: 15rem }
+.parts :global(*) { scroll-margin-bottom: 16rem }
 
 header { padding: 0.75rem var(--margin) }
 p { margin: 0 }

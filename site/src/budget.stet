@@ -16,9 +16,9 @@ pub type Basket {
 
 pub fn Basket.names(self) -> List<Text> { @offers.map(offer => offer.name) }
 
-// The percentage that would reach the site with these names, and no others.
+// The percentage that would reach the site with these names ticked, and no others.
 pub fn Basket.share(self, survey: Survey) -> Int {
-  percent(survey.count(survey.site) + @listeners, survey.strokes.size)
+  percent(survey.already_reached() + @listeners, survey.strokes.size)
 }
 
 // Returns none if the offer has no price, or would take the basket over the budget.

@@ -1,9 +1,9 @@
-// The slip for one misspelling: its price, and whether someone else owns it.
+// The slip for one misspelling: its price, and who owns it.
 import ./price_form { PriceForm }
 import ./respell { RespellForm }
 import ./saved
 import ./slip { Slip }
-import ./survey { Price, Variant }
+import ./survey { Owner, Price, Variant }
 
 pub view Details(name: Text, variant: Variant, on.close) {
   var is_respelling = false
@@ -28,15 +28,35 @@ pub view Details(name: Text, variant: Variant, on.close) {
 
 view TermsForm(name: Text, variant: Variant, on.close) {
   // This is a var so that it stays as it was when the slip opened.
-  var shown = saved.Terms { price: variant.price, is_taken: variant.mark == :taken }
-  var is_taken = @shown.is_taken
+  var shown = saved.Terms { price: variant.price, owner: variant.mark.owner }
+  var owner = @shown.owner
 
   fn save(price: Price?) {
-    saved.amend_terms(name, @shown, saved.Terms { price, is_taken: @is_taken })
+    saved.amend_terms(name, @shown, saved.Terms { price, owner: @owner })
   }
 
-  <PriceForm shown={@shown.price} list_price={saved.form.list_price(name)} on.save={save(value)} on.close={on.close()}>
-    <label><input type="checkbox" checked={edit @is_taken}/>"Owned by someone else"</label>
-    <small class="aside">"Someone else’s name never counts as reaching the site."</small>
+  <PriceForm
+    shown={@shown.price}
+    list_price={saved.form.list_price(name)}
+    on.save={save(value)}
+    on.close={on.close()}
+  >
+    <div class="owners" role="radiogroup" aria-label="Owner">
+      for choice in Owner.all {
+        <label>
+          <input type="radio" name="owner" checked={@owner == choice} on.change={@owner = choice}/>
+          {label(choice)}
+        </label>
+      }
+    </div>
+    <small class="aside">
+      "A name of ours always reaches the site, and someone else’s never does."
+    </small>
   </PriceForm>
+}
+
+table label(owner: Owner) -> Str {
+  :nobody       => "Nobody yet"
+  :us           => "Already ours"
+  :someone_else => "Owned by someone else"
 }

@@ -30,7 +30,7 @@ test "marking a ticked name as someone else's takes its listeners out of the sha
   expect fees(tab)[1] == "Taken" and not tab.is_checked("Buy flourandtime.com")
 
   tab.click("Price and owner of flourandtime.com")
-  tab.click("Owned by someone else")
+  tab.click("Nobody yet")
   tab.click("Save")
   expect fees(tab)[1] == "$12" and tab.is_enabled("Buy flourandtime.com")
 }
@@ -78,33 +78,41 @@ test "saving a price keeps an owner that another tab marked while the slip was o
   expect fees(one)[1] == "Taken" and one.is_disabled("Buy flourandtime.com")
 }
 
-fn saved_row(price: Int, is_taken: Bool) -> Text {
+// Each owner's mark in a saved survey, and its label on the slip.
+const owners: List<(Text, Text)> = [
+  ("open", "Nobody yet"),
+  ("taken", "Owned by someone else"),
+  ("ours", "Already ours"),
+]
+
+fn saved_row(price: Int, owner: Int) -> Text {
   `{"survey":{"site":"a.com","variants":{"b.com":{"price":PRICE,"mark":"MARK"}},"strokes":[]}}`
     .replace("PRICE", "{price}")
-    .replace("MARK", if is_taken { "taken" } else { "open" })
+    .replace("MARK", owners[owner].0)
 }
 
 type Editor = nobody | this_tab | other_tab | both_tabs
 
 test "Save writes the fields that were changed on the slip, and leaves the others as they now are" {
-  set_time_limit(2m)
+  set_time_limit(4m)
   (price_by, owner_by) = (Editor.all[each(0..4)], Editor.all[each(0..4)])
-  was_taken = each(false, true)
+  was = each(0..3)
   tab = open_tab("/")
-  tab.store(:unsent, "tally", saved_row(5, was_taken))
+  tab.store(:unsent, "tally", saved_row(5, was))
   tab.click("Price and owner of b.com")
 
   their_price = if price_by is :other_tab | :both_tabs { 6 } else { 5 }
-  their_owner = was_taken != (owner_by is :other_tab | :both_tabs)
+  their_owner = if owner_by is :other_tab | :both_tabs { (was + 2) % 3 } else { was }
   tab.store(:unsent, "tally", saved_row(their_price, their_owner))
   if price_by is :this_tab | :both_tabs { tab.type("Price a year, in USD", "7") }
-  if owner_by is :this_tab | :both_tabs { tab.click("Owned by someone else") }
+  if owner_by is :this_tab | :both_tabs { tab.click(owners[(was + 1) % 3].1) }
   tab.click("Save")
 
   tab.click("Price and owner of b.com")
   price = if price_by is :this_tab | :both_tabs { 7 } else { their_price }
   expect tab.value("Price a year, in USD") == "{price}.00"
-  expect tab.is_checked("Owned by someone else") == (was_taken != (owner_by != :nobody))
+  owner = if owner_by is :this_tab | :both_tabs { (was + 1) % 3 } else { their_owner }
+  for at, (_, label) in owners { expect tab.is_checked(label) == (at == owner) }
 }
 
 test "a tap beside the slip, as to put the keyboard away, keeps what was entered" {

@@ -34,6 +34,10 @@ pub fn set_price(tab: BrowserTab, name: Str, price: Str) {
   tab.click("Save")
 }
 
+pub fn set_owner(tab: BrowserTab, name: Str, owner: Str) {
+  for control in ["Price and owner of {name}"[..], owner, "Save"] { tab.click(control) }
+}
+
 // Each line of the price list as "ending price".
 pub fn price_list(tab: BrowserTab) -> List<Text> {
   (endings, prices) = (tab.texts(css(".ending")), tab.texts(css(".amount")))

@@ -76,6 +76,7 @@ test "new and corrected rows get the list price, which outlasts Undo, a refusal 
   enter(tab, "ackme")
   tab.click("Undo")
   set_price(tab, "acmy.com", "99")
+  person.set_owner(tab, "acmy.com", "Already ours")
   person.retype(tab, "acmy.com", "acmy.uk")
   tab.click("Correct it")
   set_list_price(tab, ".com", "-5")
@@ -86,6 +87,18 @@ test "new and corrected rows get the list price, which outlasts Undo, a refusal 
     == ["acme.com 1", "akme.com 2", "acme.uk 1", "acme.co.uk 1", "ackme.com 0", "acmy.uk 1"]
   expect fees(tab) == ["$12 list", "$5 list", "Price?", "$12 list", "$5 list"]
   expect price_list(tab) == [".com $12", ".co.uk Price?", ".uk $5"]
+}
+
+test "a list price changes no own price, and doesn't put someone else's name on offer" {
+  tab = open_tab("/")
+  before = (person.rows(tab), fees(tab), person.totals(tab), person.ranking(tab))
+  set_list_price(tab, ".com", "1")
+  expect (person.rows(tab), fees(tab), person.totals(tab), person.ranking(tab)) == before
+  expect fees(tab)[2] == "Taken"
+  person.set_owner(tab, "flowerandthyme.com", "Nobody yet")
+  expect fees(tab)[2] == "$1 list" and person.ranking(tab)[0] == "flowerandthyme.com $1 50%"
+  expect tab.texts(css("table small"))[0] == "+4 listeners at $0.25 each"
+  expect person.summary(tab).has("4 × flowerandthyme.com ($1 a year)")
 }
 
 test "the site's ending comes first, and the rest once each, alphabetically" {

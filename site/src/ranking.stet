@@ -6,17 +6,18 @@ import ./survey { Money, Price, Survey }
 // `price` is the name's fee, whether that's its own or from the list.
 pub data Offer { name: Text, listeners: Size, price: Price? }
 
-// The names that would bring someone to the site, and that nobody else owns.
+// The names that would bring someone to the site, and that nobody owns yet.
 pub fn offers(survey: Survey) -> List<Offer> {
   claim result.all_distinct(offer => offer.name)
   claim every name, variant in survey.variants {
-    if variant.mark != :taken and survey.strokes.has(name) {
+    if variant.mark is :open | :ticked and survey.strokes.has(name) {
       any offer in result { offer.name == name }
     }
   }
 
   claim every offer in result { survey.variants.has(offer.name) }
   claim every offer in result { not survey.is_marked(offer.name, :taken) }
+  claim every offer in result { not survey.is_marked(offer.name, :ours) }
   claim every offer in result {
     offer.listeners == survey.count(offer.name) and offer.listeners > 0
   }
@@ -26,7 +27,7 @@ pub fn offers(survey: Survey) -> List<Offer> {
   var found = List<Offer>()
   for name, variant in survey.variants {
     listeners = survey.count(name)
-    if variant.mark != :taken and listeners > 0 {
+    if variant.mark.owner == :nobody and listeners > 0 {
       found.push(Offer { name, listeners, price: survey.fee(name) })
     }
   }
@@ -78,10 +79,10 @@ pub fn steps(survey: Survey) -> List<Step> {
   proof value_is_an_order(ranked)
   ranked.sort_with(is_better_value)
 
-  var found = List<Step>(), reached: Int = survey.count(survey.site), cost: Money? = 0
+  var found = List<Step>(), reached: Int = survey.already_reached(), cost: Money? = 0
   for at, offer in ranked {
     invariant found.map(step => step.offer) == ranked[..at]
-    invariant reached == survey.count(survey.site) + ranked[..at].sum(done => done.listeners)
+    invariant reached == survey.already_reached() + ranked[..at].sum(done => done.listeners)
     invariant (cost is none) == ranked[..at].any(done => done.price is none)
     invariant if cost is some(fee) { fee == ranked[..at].sum(done => done.price else 0) }
     invariant every line, step in found {
@@ -98,7 +99,7 @@ pub fn steps(survey: Survey) -> List<Step> {
 
 // The share and the fee that these offers add up to. agreement.stet ties them to the foot's.
 pub spec fn has_totals(survey: Survey, bought: [Offer], share: Int, cost: Money?) -> Bool {
-  reached = survey.count(survey.site) + bought.sum(offer => offer.listeners)
+  reached = survey.already_reached() + bought.sum(offer => offer.listeners)
   0 <= reached <= survey.strokes.size
     and share == percent(reached, survey.strokes.size)
     and (cost is none) == bought.any(offer => offer.price is none)

@@ -1,4 +1,5 @@
 import ./helpers { tallied }
+import ./survey { Owner }
 
 test "ties go to the larger crowd, and unpriced names come last" {
   var survey = tallied([
@@ -19,10 +20,10 @@ test "rates that round to the same cent are still told apart" {
   expect steps(survey)[0].offer.name == "cheaper.com"
 }
 
-test "a taken name and an empty row aren't on offer" {
+test "a name with an owner and an empty row aren't on offer" {
   var survey = tallied([("taken.com", 5), ("undone.com", 1)])
   survey.set_price("taken.com", 1)
-  survey.set_taken("taken.com", true)
+  survey.set_owner("taken.com", each(Owner.us, Owner.someone_else))
   _ = survey.undo()
   expect steps(survey).is_empty()
 }

@@ -2,40 +2,47 @@
 import ./survey { Money, Survey }
 
 // The listeners, split by where their spelling would take them.
-pub data Reach { right: Size, caught: Size, lost: Size, elsewhere: Size }
+pub data Reach { right: Size, ours: Size, caught: Size, lost: Size, elsewhere: Size }
 
-pub fn Reach.reached(self) -> Int { @right + @caught }
-pub fn Reach.listeners(self) -> Int { @right + @caught + @lost + @elsewhere }
+pub fn Reach.reached(self) -> Int { @right + @ours + @caught }
+pub fn Reach.listeners(self) -> Int { @reached() + @lost + @elsewhere }
 pub fn Reach.reachable(self) -> Int { @listeners() - @elsewhere }
 
 // The percentage that the foot shows.
 pub fn Reach.share(self) -> Int { percent(@reached(), @listeners()) }
 
+// The percentage before the foot's arrow.
+pub fn Reach.share_with_no_ticks(self) -> Int { percent(@right + @ours, @listeners()) }
+
 pub fn Reach.of(survey: Survey) -> Reach {
   claim result.listeners() == survey.strokes.size
   claim result.right == survey.strokes.count(name => name == survey.site)
+  claim result.ours == survey.strokes.count(name => survey.is_marked(name, :ours))
+  claim result.caught == survey.strokes.count(name => survey.is_marked(name, :ticked))
   claim result.reached() == survey.strokes.count(name => reaches_site(survey, name))
   claim result.reached() <= survey.strokes.count(name => not survey.is_marked(name, :taken))
   claim result.elsewhere == survey.strokes.count(name => survey.is_marked(name, :taken))
 
-  var right = 0, caught = 0, lost = 0, elsewhere = 0
+  var right = 0, ours = 0, caught = 0, lost = 0, elsewhere = 0
   for at, name in survey.strokes {
     // The prover finds this by itself, but only after a long search.
-    invariant right + caught == survey.strokes[..at].count(done => reaches_site(survey, done))
+    invariant right + ours + caught
+      == survey.strokes[..at].count(done => reaches_site(survey, done))
 
     match survey.variants.get(name)?.mark {
       none => right += 1
+      some(:ours) => ours += 1
       some(:ticked) => caught += 1
       some(:open) => lost += 1
       some(:taken) => elsewhere += 1
     }
   }
 
-  Reach { right, caught, lost, elsewhere }
+  Reach { right, ours, caught, lost, elsewhere }
 }
 
 pub spec fn reaches_site(survey: Survey, name: Str) -> Bool {
-  name == survey.site or survey.is_marked(name, :ticked)
+  name == survey.site or survey.is_marked(name, :ours) or survey.is_marked(name, :ticked)
 }
 
 pub proof fn a_taken_name_never_reaches_the_site(survey: Survey, name: Str) {

@@ -5,10 +5,13 @@ test "listeners are split by their row's mark, and only ticked names are billed"
   for name in ["a.com", "b.com", "c.com"] { survey.set_ticked(name, true) }
   survey.set_price("a.com", 10.25)
   survey.set_price("c.com", 500)
-  survey.set_taken("c.com", true)
+  survey.set_owner("c.com", :someone_else)
   survey.set_price("d.com", 30)
-  expect Reach.of(survey) == Reach { right: 1, caught: 6, lost: 16, elsewhere: 8 }
+  expect Reach.of(survey) == Reach { right: 1, ours: 0, caught: 6, lost: 16, elsewhere: 8 }
   expect Bill.of(survey) == Bill { names: 2, unpriced: 1, total: 10.25 }
+  survey.set_owner("a.com", :us)
+  expect Reach.of(survey) == Reach { right: 1, ours: 2, caught: 4, lost: 16, elsewhere: 8 }
+  expect Bill.of(survey) == Bill { names: 1, unpriced: 1, total: 0 }
 }
 
 test "the bill takes the list price of a ticked name that has none of its own" {

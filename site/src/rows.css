@@ -66,6 +66,7 @@ label.tick {
 
 button.fee { gap: 0; border-radius: 0; outline-offset: -3px }
 .long .price { font-size: 0.6875rem; letter-spacing: -0.05em }
+.is-ours .stamp { color: var(--pen) }
 .source { color: var(--faint); font-size: 0.75rem; font-style: italic }
 
 .tally {

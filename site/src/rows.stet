@@ -72,24 +72,26 @@ view TickBox(name: Text, mark: Mark) {
       type="checkbox"
       aria-label="Buy {name}"
       checked={mark == :ticked}
-      disabled={mark == :taken}
+      disabled={mark.owner != :nobody}
       on.change={saved.set_ticked(name, checked)}
     />
     <svg viewBox="0 0 32 32" aria-hidden="true">
       <rect x="5" y="7" width="20" height="20"/>
       if mark == :ticked { <path class="pen" d="M9 16 l6 7 Q20 11 30 3"/> }
-      if mark == :taken { <path d="M5 27 L25 7"/> }
+      if mark.owner != :nobody { <path d="M5 27 L25 7"/> }
     </svg>
   </label>
 }
 
 view FeeButton(name: Text, variant: Variant) {
   var is_open = false
-  live is_taken = variant.mark == :taken
+  live is_owned = variant.mark.owner != :nobody
   live price = saved.form.fee(name)
-  live is_listed = not @is_taken and variant.price is none and @price is not none
-  live fee = if @is_taken {
+  live is_listed = not @is_owned and variant.price is none and @price is not none
+  live fee = if variant.mark == :taken {
     "Taken"
+  } else if variant.mark == :ours {
+    "Ours"
   } else if @price is some(price) {
     saved.currency.format(price)
   } else {
@@ -98,6 +100,7 @@ view FeeButton(name: Text, variant: Variant) {
 
   <button
     class="plain fee"
+    class.is-ours={variant.mark == :ours}
     class.long={@fee.char_count() > 7}
     aria-label="Price and owner of {name}"
     aria-description={if @is_listed { "{@fee}, list price" } else { @fee }}
@@ -105,7 +108,7 @@ view FeeButton(name: Text, variant: Variant) {
   >
     <span
       class={
-        if @is_taken { "stamp" } else if @price is none { "blank" } else { "price typed" }
+        if @is_owned { "stamp" } else if @price is none { "blank" } else { "price typed" }
       }
     >
       {@fee}

@@ -7,7 +7,7 @@ import ./domain { Domain, Problem, Registrable }
 import ./reach { Bill, Reach }
 import ./sample
 import ./sheet { Sheet }
-import ./survey { Price, Survey }
+import ./survey { Owner, Price, Survey }
 
 // A walk round the office is hard to repeat, so it's kept where a killed browser won't lose it.
 live slot = storage.slot(
@@ -90,13 +90,13 @@ pub fn set_list_price(ending: Text, price: Price?) {
 }
 
 // What the registrar says of a name.
-pub data Terms { price: Price?, is_taken: Bool }
+pub data Terms { price: Price?, owner: Owner }
 
 // Saves only what differs from `shown`, since another tab may have changed the rest.
 pub fn amend_terms(name: Text, shown: Terms, entered: Terms) {
   change(survey => {
     if entered.price != shown.price { survey.set_price(name, entered.price) }
-    if entered.is_taken != shown.is_taken { survey.set_taken(name, entered.is_taken) }
+    if entered.owner != shown.owner { survey.set_owner(name, entered.owner) }
   })
 }
 

@@ -26,6 +26,7 @@ fn terms(survey: Survey, name: Str, currency: Currency) -> Text {
   match survey.variants[name].mark {
     :open => fee
     :ticked => "ticked to buy, {fee}"
+    :ours => "already ours"
     :taken => "owned by someone else"
   }
 }

@@ -6,8 +6,16 @@ pub type Money = Decimal(2)
 pub type Price = Money where 0 <= it <= 1_000_000
 pub const price_wanted = "Enter an amount from 0 to 1,000,000, such as 12 or 9.50."
 
-// A name that's `taken` is owned by someone else, so it can't also be ticked.
-pub type Mark = open | ticked | taken
+pub type Owner = nobody | us | someone_else
+
+// A row has just one mark, so a name that has an owner can't also be ticked.
+pub table Mark | owner: Owner {
+  open         | :nobody
+  ticked       | :nobody
+  taken        | :someone_else
+  ours         | :us
+}
+
 pub data Variant { price: Price? = none, mark: Mark = :open }
 
 pub type Survey {
@@ -69,6 +77,11 @@ pub fn Survey.is_marked(self, name: Str, mark: Mark) -> Bool {
   @variants.get(name) is some(variant) and variant.mark == mark
 }
 
+// The listeners who reach the site whatever is ticked.
+pub fn Survey.already_reached(self) -> Size {
+  @strokes.count(name => name == @site or @is_marked(name, :ours))
+}
+
 pub fn Survey.list_price(self, name: Str) -> Price? { @list_prices.get(domain.ending(name)) }
 
 // What a misspelling costs a year. Whatever shows a fee or adds fees up gets them here.
@@ -114,11 +127,15 @@ pub fn Survey.undo(edit self) -> Text? {
 pub fn Survey.set_ticked(edit self, name: Str, is_ticked: Bool) {
   claim differs_only_at(self, old self, name)
   claim @is_marked(name, :taken) == old @is_marked(name, :taken)
+  claim @is_marked(name, :ours) == old @is_marked(name, :ours)
   claim @is_marked(name, :ticked)
-    == (is_ticked and @variants.has(name) and not @is_marked(name, :taken))
+    == (is_ticked
+      and @variants.has(name)
+      and not @is_marked(name, :taken)
+      and not @is_marked(name, :ours))
   claim @variants.get(name)?.price == (old @variants).get(name)?.price
 
-  if edit @variants.get(name) is some(variant) and variant.mark != :taken {
+  if edit @variants.get(name) is some(variant) and variant.mark.owner == :nobody {
     variant.mark = if is_ticked { :ticked } else { :open }
   }
 }
@@ -130,11 +147,12 @@ pub fn Survey.tick_only(edit self, names: [Text]) {
     @variants.get(name) is some(after)
       and after.price == before.price
       and (after.mark == :taken) == (before.mark == :taken)
-      and (after.mark == :ticked) == (names.has(name) and before.mark != :taken)
+      and (after.mark == :ours) == (before.mark == :ours)
+      and (after.mark == :ticked) == (names.has(name) and before.mark is :open | :ticked)
   }
 
   for name, edit variant in @variants {
-    if variant.mark != :taken {
+    if variant.mark.owner == :nobody {
       variant.mark = if names.has(name) { :ticked } else { :open }
     }
   }
@@ -162,15 +180,20 @@ pub fn Survey.set_list_price(edit self, ending: Str, price: Price?) {
   }
 }
 
-// Marking a name as taken removes its tick.
-pub fn Survey.set_taken(edit self, name: Str, is_taken: Bool) {
+// Giving a name an owner removes its tick, and taking the owner away doesn't bring that back.
+pub fn Survey.set_owner(edit self, name: Str, owner: Owner) {
   claim differs_only_at(self, old self, name)
-  claim @is_marked(name, :taken) == (is_taken and @variants.has(name))
-  claim @is_marked(name, :ticked) == (old @is_marked(name, :ticked) and not is_taken)
+  claim @is_marked(name, :ours) == (owner == :us and @variants.has(name))
+  claim @is_marked(name, :taken) == (owner == :someone_else and @variants.has(name))
+  claim @is_marked(name, :ticked) == (old @is_marked(name, :ticked) and owner == :nobody)
   claim @variants.get(name)?.price == (old @variants).get(name)?.price
 
-  if edit @variants.get(name) is some(variant) {
-    if is_taken { variant.mark = :taken } else if variant.mark == :taken { variant.mark = :open }
+  if edit @variants.get(name) is some(variant) and variant.mark.owner != owner {
+    variant.mark = match owner {
+      :nobody => :open
+      :us => :ours
+      :someone_else => :taken
+    }
   }
 }
 

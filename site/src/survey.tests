@@ -35,13 +35,14 @@ test "a form with only a list price isn't blank, until that's cleared" {
   expect survey.is_blank()
 }
 
-test "a taken name loses its tick, and can't get another" {
+test "a name with an owner loses its tick, and can't get another" {
+  (owner, mark) = each((Owner.us, Mark.ours), (Owner.someone_else, Mark.taken))
   var survey = tallied([("akme.com", 1)])
   survey.set_ticked("akme.com", true)
-  survey.set_taken("akme.com", true)
+  survey.set_owner("akme.com", owner)
   survey.set_ticked("akme.com", each(true, false))
-  expect survey.is_marked("akme.com", :taken)
-  survey.set_taken("akme.com", false)
+  expect survey.is_marked("akme.com", mark)
+  survey.set_owner("akme.com", :nobody)
   expect survey.is_marked("akme.com", :open)
 }
 

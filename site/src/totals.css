@@ -40,6 +40,7 @@ h2, p { margin: 0 }
 .legend {
   display: flex;
   flex-wrap: wrap;
+  column-gap: 0.25rem;
   justify-content: space-between;
   color: var(--faint);
   font-size: 0.75rem;
@@ -55,6 +56,7 @@ h2, p { margin: 0 }
 }
 
 .fill-right { background: var(--pen) }
+.fill-ours { background: color-mix(in srgb, var(--pen) 45%, var(--paper)) }
 
 .fill-caught {
   background: repeating-linear-gradient(120deg, var(--pen) 0 2px, transparent 2.5px 4.5px);

@@ -1,5 +1,5 @@
 // How many listeners would have reached the site, and how much of that the ticks bring.
-import ./reach { Reach, percent }
+import ./reach { Reach }
 import ./saved
 import ./wording
 
@@ -16,7 +16,7 @@ pub view Totals() {
       if @listeners > 0 {
         <p class="share typed">
           if @split.caught > 0 {
-            <span class="before">"{percent(@split.right, @listeners)}% → "</span>
+            <span class="before">"{@split.share_with_no_ticks()}% → "</span>
           }
           "{@split.share()}%"
         </p>
@@ -31,6 +31,7 @@ pub view Totals() {
 
 table Part  | label: Str {
   right     | "right"
+  ours      | "already ours"
   caught    | "caught"
   lost      | "lost"
   elsewhere | "someone else’s"
@@ -39,6 +40,7 @@ table Part  | label: Str {
 fn size_of(part: Part, split: Reach) -> Int {
   match part {
     :right => split.right
+    :ours => split.ours
     :caught => split.caught
     :lost => split.lost
     :elsewhere => split.elsewhere
@@ -46,13 +48,17 @@ fn size_of(part: Part, split: Reach) -> Int {
 }
 
 view Bar(split: Reach) {
+  // A name of ours has its part even if nobody has spelled it.
+  live has_ours = saved.form.variants.any((_, variant) => variant.mark == :ours)
+  live parts = Part.all.filter(part => part != :ours or @has_ours)
+
   <div class="bar" aria-hidden="true">
-    for part in Part.all {
+    for part in @parts {
       <span class="fill-{part.name}" style.flex-grow="{size_of(part, split)}"></span>
     }
   </div>
   <p class="legend">
-    for part in Part.all {
+    for part in @parts {
       <span><i class="fill-{part.name}"></i>"{size_of(part, split)} {part.label}"</span>
     }
   </p>

@@ -128,7 +128,10 @@ fn make(tab: BrowserTab, move: Move, form: Model) {
     :hear(name, :www) => person.enter(tab, "Www.{name.address()}")
     :undo => tab.click("Undo")
     :tick(name) => tab.click("Buy {name.address()}")
-    :switch_owner(name) => click_in_slip(tab, name, ["Owned by someone else", "Save"])
+    :switch_owner(name) => {
+      is_taken = form.rows.any(row => row.name == name and row.is_taken)
+      click_in_slip(tab, name, [if is_taken { "Nobody yet" } else { "Owned by someone else" }, "Save"])
+    }
     :price(name, cents) => person.set_price(tab, name.address(), cents.map(amount) else "")
     :correct(mistyped, meant) => {
       click_in_slip(tab, mistyped, ["I mistyped this row"])
