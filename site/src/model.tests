@@ -2,25 +2,25 @@
 
 // The site is acme.com.
 pub table Name | stem: Str | ending: Ending {
-  acme | "acme" | :com
-  akme | "akme" | :com
-  acmy | "acmy" | :com
-  ackme | "ackme" | :com
-  acmee | "acmee" | :uk
-  british | "acme" | :co_uk
+  acme         | "acme"    | :com
+  akme         | "akme"    | :com
+  acmy         | "acmy"    | :com
+  ackme        | "ackme"   | :com
+  acmee        | "acmee"   | :uk
+  british      | "acme"    | :co_uk
 }
 
 // These are in the order of the price list.
 pub table Ending | text: Str {
-  com | ".com"
-  co_uk | ".co.uk"
-  uk | ".uk"
+  com            | ".com"
+  co_uk          | ".co.uk"
+  uk             | ".uk"
 }
 
 pub table Owner | label: Str {
-  nobody | "Nobody yet"
-  us | "Already ours"
-  them | "Owned by someone else"
+  nobody        | "Nobody yet"
+  us            | "Already ours"
+  them          | "Owned by someone else"
 }
 
 pub type Style = plain | capitals | www
@@ -41,7 +41,12 @@ pub type Move =
 pub data Row { name: Name, cents: Int? = none, is_ticked: Bool = false, owner: Owner = :nobody }
 
 // `rows` leaves out the site's.
-pub data Model { heard: List<Name> = [], rows: List<Row> = [], list_cents: Map<Ending, Int> = Map(), budget_cents: Int? = none }
+pub data Model {
+  heard: List<Name> = [],
+  rows: List<Row> = [],
+  list_cents: Map<Ending, Int> = Map(),
+  budget_cents: Int? = none,
+}
 
 pub fn Name.address(self) -> Text { "{@stem}{@ending.text}" }
 
@@ -67,9 +72,7 @@ pub fn Model.lines(self) -> List<Ending> {
   })
 }
 
-pub fn Model.on_offer(self) -> List<Row> {
-  @owned_by(:nobody).filter(row => @heard.has(row.name))
-}
+pub fn Model.on_offer(self) -> List<Row> { @owned_by(:nobody).filter(row => @heard.has(row.name)) }
 
 pub fn Model.has_part_c(self) -> Bool { @on_offer().any(row => @fee(row) is not none) }
 

@@ -4,7 +4,13 @@ import ./saved
 import ./survey { Price, price_wanted }
 
 // `list_price` is what applies if the field is left empty. The children go above the buttons.
-pub view PriceForm(shown: Price?, list_price: Price? = none, children: view(), on.save: Price?, on.close) {
+pub view PriceForm(
+  shown: Price?,
+  list_price: Price? = none,
+  children: view(),
+  on.save: Price?,
+  on.close,
+) {
   // A draft can hold text that isn't a price, which lets Save say what's wanted.
   var price = Draft.of(shown)
   var is_refused = false
@@ -38,7 +44,9 @@ pub view PriceForm(shown: Price?, list_price: Price? = none, children: view(), o
     </label>
     if @is_refused { <small class="problem" role="alert">{price_wanted}</small> }
     if list_price is some(amount) {
-      <small id="list-price">"Leave empty for the list price, {saved.currency.format(amount)}."</small>
+      <small id="list-price">
+        "Leave empty for the list price, {saved.currency.format(amount)}."
+      </small>
     }
     children()
     <footer>

@@ -107,9 +107,7 @@ view FeeButton(name: Text, variant: Variant) {
     on.click={@is_open = true}
   >
     <span
-      class={
-        if @is_owned { "stamp" } else if @price is none { "blank" } else { "price typed" }
-      }
+      class={if @is_owned { "stamp" } else if @price is none { "blank" } else { "price typed" }}
     >
       {@fee}
     </span>
