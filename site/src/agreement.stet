@@ -29,6 +29,31 @@ pub proof fn the_foot_agrees_with_part_c(survey: Survey, limit: Price) {
   }
 }
 
+// Nobody is advised to pay for a name that they have, or that they can't have.
+pub proof fn a_name_with_an_owner_is_never_advised(survey: Survey, name: Text, limit: Price) {
+  require survey.is_marked(name, :ours) or survey.is_marked(name, :taken)
+  claim if steps(survey) returns lines {
+    every step in lines { step.offer.name != name }
+  }
+
+  claim if best_basket(offers(survey), limit) returns basket { not basket.names().has(name) }
+}
+
+// The share before the foot's arrow is the one that it would show with nothing ticked.
+pub proof fn the_arrow_starts_from_no_ticks(survey: Survey) {
+  claim Reach.of(survey).share_with_no_ticks() == Reach.of(with_ticks(survey, [])).share()
+
+  spec unticked = with_ticks(survey, [])
+  count_splits(
+    survey.strokes,
+    name => reaches_site(unticked, name),
+    name => name == survey.site,
+    name => survey.is_marked(name, :ours),
+  )
+  prove Reach.of(unticked).reached() == Reach.of(survey).right + Reach.of(survey).ours
+  prove Reach.of(unticked).listeners() == Reach.of(survey).listeners()
+}
+
 // Part B gives the most that can be reached as everyone but those who spelled a taken name.
 pub proof fn no_ticks_pass_the_ceiling(survey: Survey, names: [Text]) {
   spec reached = Reach.of(with_ticks(survey, names)).reached()

@@ -123,7 +123,11 @@ proof fn a_plain_spelling_is_tidy(typed: Str) {
 }
 
 // Everything after the first dot, as in "co.uk".
-pub fn ending(name: Str) -> Str { name.cut('.').1 else "" }
+pub fn ending(name: Str) -> Str {
+  claim if name.find('.') is some(first_dot) { result.bytes == name.bytes[first_dot + 1..] }
+
+  name.cut('.').1 else ""
+}
 
 // Drops whatever comes before the name itself. A www that runs into the name stays, since
 // wwwacme.com is a domain of its own.

@@ -49,6 +49,12 @@ pub proof fn a_taken_name_never_reaches_the_site(survey: Survey, name: Str) {
   claim if survey.is_marked(name, :taken) { not reaches_site(survey, name) }
 }
 
+pub proof fn a_name_of_ours_reaches_the_site_and_is_never_ticked(survey: Survey, name: Str) {
+  require survey.is_marked(name, :ours)
+  claim reaches_site(survey, name) and name != survey.site
+  claim not survey.is_marked(name, :ticked) and not survey.is_marked(name, :taken)
+}
+
 // The ticked names. `total` leaves out the `unpriced` ones, so the page has to mention those.
 pub data Bill { names: Size, unpriced: Size, total: Money }
 

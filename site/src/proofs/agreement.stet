@@ -20,11 +20,17 @@ proof fn ticks_give_the_totals(
   count_same(
     ticked.strokes,
     name => reaches_site(ticked, name),
-    name => name == ticked.site or is_among(name, bought),
+    name => name == ticked.site or ticked.is_marked(name, :ours) or is_among(name, bought),
   )
+  count_same(
+    survey.strokes,
+    name => name == survey.site or survey.is_marked(name, :ours),
+    name => name == ticked.site or ticked.is_marked(name, :ours),
+  )
+  prove ticked.already_reached() == survey.already_reached()
   count_range(bought, offer => offer.price is none)
   prove Reach.of(ticked).reached()
-    == survey.count(survey.site) + bought.sum(offer => offer.listeners)
+    == survey.already_reached() + bought.sum(offer => offer.listeners)
   prove Reach.of(ticked).listeners() == survey.strokes.size
   prove Reach.of(ticked).share() == share
 }
@@ -37,19 +43,22 @@ spec fn is_among(name: Str, bought: [Offer]) -> Bool {
 proof fn listeners_add_up(survey: Survey, bought: [Offer]) {
   require bought.all_distinct(offer => offer.name)
   require every offer in bought {
-    offer.name != survey.site and offer.listeners == survey.count(offer.name)
+    offer.name != survey.site
+      and not survey.is_marked(offer.name, :ours)
+      and offer.listeners == survey.count(offer.name)
   }
 
-  claim survey.strokes.count(name => name == survey.site or is_among(name, bought))
-    == survey.count(survey.site) + bought.sum(offer => offer.listeners)
+  claim survey.strokes.count(
+    name => name == survey.site or survey.is_marked(name, :ours) or is_among(name, bought)
+  ) == survey.already_reached() + bought.sum(offer => offer.listeners)
 
   if bought.last() is some(last) {
     spec others = bought[..bought.size - 1]
     listeners_add_up(survey, others)
     count_splits(
       survey.strokes,
-      name => name == survey.site or is_among(name, bought),
-      name => name == survey.site or is_among(name, others),
+      name => name == survey.site or survey.is_marked(name, :ours) or is_among(name, bought),
+      name => name == survey.site or survey.is_marked(name, :ours) or is_among(name, others),
       name => name == last.name,
     )
   }
@@ -69,11 +78,11 @@ proof fn count_splits(
 proof fn rows_add_up(survey: Survey, bought: [Offer], amount: fn(Price?) -> Int) {
   require bought.all_distinct(offer => offer.name)
   require every offer in bought {
-    survey.variants.get(offer.name) is some(row) and row.price == offer.price
+    survey.variants.has(offer.name) and survey.fee(offer.name) == offer.price
   }
 
   spec rows = survey.variants.entry_list()
-  claim rows.sum(row => if is_among(row.key, bought) { amount(row.value.price) } else { 0 })
+  claim rows.sum(row => if is_among(row.key, bought) { amount(survey.fee(row.key)) } else { 0 })
     == bought.sum(offer => amount(offer.price))
 
   if bought.last() is some(last) and rows.find_where(row => row.key == last.name) is some(at) {
@@ -82,8 +91,8 @@ proof fn rows_add_up(survey: Survey, bought: [Offer], amount: fn(Price?) -> Int)
     sum_differs_at(
       rows,
       at,
-      row => if is_among(row.key, bought) { amount(row.value.price) } else { 0 },
-      row => if is_among(row.key, others) { amount(row.value.price) } else { 0 },
+      row => if is_among(row.key, bought) { amount(survey.fee(row.key)) } else { 0 },
+      row => if is_among(row.key, others) { amount(survey.fee(row.key)) } else { 0 },
     )
   }
 }
@@ -91,7 +100,7 @@ proof fn rows_add_up(survey: Survey, bought: [Offer], amount: fn(Price?) -> Int)
 proof fn fees_add_up(survey: Survey, bought: [Offer]) {
   require bought.all_distinct(offer => offer.name)
   require every offer in bought {
-    survey.variants.get(offer.name) is some(row) and row.price == offer.price
+    survey.variants.has(offer.name) and survey.fee(offer.name) == offer.price
   }
 
   require every name, row in survey.variants { (row.mark == :ticked) == is_among(name, bought) }
