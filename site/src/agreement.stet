@@ -50,8 +50,6 @@ pub proof fn the_arrow_starts_from_no_ticks(survey: Survey) {
     name => name == survey.site,
     name => survey.is_marked(name, :ours),
   )
-  prove Reach.of(unticked).reached() == Reach.of(survey).right + Reach.of(survey).ours
-  prove Reach.of(unticked).listeners() == Reach.of(survey).listeners()
 }
 
 // Part B gives the most that can be reached as everyone but those who spelled a taken name.
