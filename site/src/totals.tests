@@ -52,4 +52,6 @@ test "the bar is drawn to scale" {
   expect bar(tab) == [11, 6, 9, 4]
   tab.click("Buy flowerandtime.com")
   expect bar(tab) == [11, 13, 2, 4]
+  person.set_owner(tab, "flowerandtime.com", "Already ours")
+  expect bar(tab) == [11, 7, 6, 2, 4]
 }
