@@ -75,15 +75,19 @@ nobody owns can be ticked, billed, ranked in Part B or suggested.
 | Different names get different rows. | An accepted spelling made only of a to z, digits and hyphens reads as exactly those characters, a dot and the usual ending, and no two such spellings share a row. Both assume that Stet's unicode library leaves those characters alone. | That assumption. That the usual ending is the site's. Spellings with any other character. |
 | A name that can't be registered never gets a new row, and never becomes the site. | Every row that a change adds passes the test of a name's parts, and so does a new survey's site. Only starting over changes the site. A name gets its stroke just when it passes or already has a row, and otherwise the survey is untouched. | That this test is the rule in "Which names are accepted". The parent, and the message. |
 | An older survey opens, with every listener, price and mark. | | All of it. |
-| Someone else's name never counts as reaching the site. | The number reached is exactly those who spelled the site or a ticked name. Someone else's name can't be ticked, and loses any tick that it had. | |
+| Someone else's name never counts as reaching the site. | The number reached is exactly those who spelled the site, a name of ours or a ticked name, whatever the list says. Someone else's name can't be ticked, and loses any tick that it had. | |
+| A name of ours always counts, once, and is never billed or suggested. | Its listeners are counted as reached, and not as right or caught. It loses any tick and can't get another, so it's never in the bill. It's in neither Part B nor any budget's suggestion. The share before the arrow is the one with nothing ticked. A change of owner keeps the row's own price. | Its stamp, its part of the bar and legend, and the summary. |
+| A name has the same fee everywhere. | A fee is the name's own price, or else the list price of all that follows its first dot. The bill and Parts B and C use that fee. | That the row and the summary show it, and when a row says "list". |
+| Changing the list changes nothing else. | It sets or clears that ending's price, and leaves every other ending, own price, stroke, tick and owner alone. Nothing else but starting over changes the list. | |
+| The price list has the right lines. | It has the site's ending first, and each ending that has a row or a list price, once, and no other. | That the rest are in alphabetical order. |
 | Undo removes the last stroke, and leaves prices and ticks alone. | It removes that stroke, and changes nothing else in the survey. | |
 | Rows stay in their order. | No change reorders them. Only a new spelling or a correction starts one, which goes last, with no price or mark. Only a corrected or an empty one goes. | |
-| The bill is what the ticked names cost. | It's the sum of their prices, with a count of those that have none. | Its wording. |
+| The bill is what the ticked names cost. | It's the sum of their fees, with a count of those that have none. | Its wording. |
 | A rounded share doesn't mislead. | It's 0% only for nobody, and 100% only for everybody. Otherwise it's the nearest percent from 1 to 99. | |
-| Part B puts the best value first. | It has each misspelling that has a stroke and isn't someone else's, once, and no other. The cheaper listener comes first, then the larger crowd, and unpriced names last. A listener's cost is right to the nearest cent. | |
-| A budget's suggestion is the best that it can buy. | It's within the budget, and has only Part B's priced names, each at most once. No other choice of those within the budget catches more, or as many for less. | When it says "That's what's ticked". |
+| Part B puts the best value first. | It has each misspelling that has a stroke and no owner, once, and no other. The cheaper listener comes first, then the larger crowd, and unpriced names last. A listener's cost is right to the nearest cent. | |
+| A budget's suggestion is the best that it can buy. | It's within the budget, and has only Part B's priced names, each at most once. No other choice of those within the budget catches more, or as many for less. | When it says "That's what's ticked". The number that it gives as not considered. |
 | Parts B and C agree with the foot. | Ticking just the suggestion, or just Part B's names down to any line, gives the foot the same share and fee. Where Part B has "?", the bill has an unpriced name. No ticks reach more listeners than "the most you can reach", and ticking everything reaches that many. | Turning that most into a percentage. |
-| Real answers are cleared only after a yes. | Starting over replaces only the sample, a form with no strokes or misspellings, or the very answers, prices and ticks that it's told were agreed to. No control names work as agreed to without a yes about it. | The step between those two, which reads the newest save from any tab. The question's wording. |
+| Real answers are cleared only after a yes. | Starting over replaces only the sample, a form with no strokes, misspellings or list prices, or the very answers, prices and ticks that it's told were agreed to. No control names work as agreed to without a yes about it. | The step between those two, which reads the newest save from any tab. The question's wording. |
 
 **Checked as it runs.** A name's form is checked on every call: when it's typed, and again before it
 gets a stroke or a row. A typed name that failed would be refused, and it's only tested that none
@@ -96,13 +100,13 @@ rule's proof also covers the page's handlers, and relies on Stet's experimental 
 rest are about the rules' functions. That the controls call the right ones, and that the page draws
 and saves their answers, is only tested.
 
-**The page's tests** take eight walks of 80 moves, with strokes, Undo, ticks, owners, prices,
-corrections, removals, budgets and reloads. After each move they compare the rows, the foot and
-Parts B and C with a plain model. Others try those changes just after another tab has saved or
-started again, on an unreadable survey and with storage full. Some go through the page by Tab, print
-a long Part B, add up 1,000 listeners, or enter good and bad amounts in English and German. The
-print layout, the dark colors, Part B's small gauges, and that Print asks the browser to print were
-checked by hand alone.
+**The page's tests** take eight walks of 80 moves, with strokes, Undo, ticks, owners, own and list
+prices, corrections, removals, budgets and reloads. After each move they compare the rows, the price
+list, the foot and Parts B and C with a plain model. Others try those changes just after another tab
+has saved or started again, on an unreadable survey and with storage full. Some go through the page
+by Tab, print a long Part B, add up 1,000 listeners, or enter good and bad amounts in English and
+German. The print layout, the dark colors, Part B's small gauges, and that Print asks the browser to
+print were checked by hand alone.
 
 ## Other things that you'll notice
 
@@ -113,13 +117,14 @@ checked by hand alone.
   would have to be registered separately.
 - Capitals that lead to different domains get different rows, as İpek and ipek, IŞIK and ışık, and
   STRASSE and straße do. ΟΔΟΣ and οδος share a row, which is shown as οδοσ.
-- The company's own name has no price, and can't be someone else's. Its listeners always reach the
+- The company's own name has no fee, and no owner to choose. Its listeners always reach the
   site. If it was mistyped, start again.
 - Rows stay in the order that they were first heard, so that your thumb can learn them.
 - Undo is only for strokes. Correcting or removing a row, and Tick only these, can't be taken back.
 - A row that Undo empties stays, with its price and tick. Tap its price to remove it.
 - Correcting a row moves its strokes, but not its price or marks, which were about another name.
-- A name with no price isn't treated as free. The bill mentions it, and a budget leaves it out.
+- A name with no fee isn't treated as free. The bill mentions it, and a budget leaves it out.
+- Names with the same fee can tie for a budget, and then just one of the best choices is suggested.
 - A price or a budget goes from 0 to 1,000,000, in the currency that was chosen when the survey
   began. Anything else gets "Enter an amount from 0 to 1,000,000, such as 12 or 9.50." A price gets
   that on its slip, at Save. A budget gets it in the foot, at Enter or as you leave the field.
@@ -129,6 +134,8 @@ checked by hand alone.
   blank form. The sample is cleared unasked even if you've changed it.
 - A reload drops the budget, and text that wasn't added or saved.
 - Tabs share the survey. A tap on one that another tab has since replaced is refused.
+- After an update, reload any tab that's still open. The page from before the price list drops the
+  list when it saves, and can't read a survey that has a name of ours.
 - If a save fails, the foot says so until one works, and the browser asks before you leave.
 - The page looks nothing up. Prices and owners are what you enter.
 
@@ -138,18 +145,19 @@ It's all in site/src, with each file's tests and styles beside it.
 
 | | |
 |-|-|
-| Rules | domain, survey, sheet, reach, ranking, budget, proofreading |
+| Rules | domain, survey, sheet, endings, reach, ranking, budget, proofreading |
 | Proofs alone | agreement, and the lemmas in site/src/proofs |
 | Words | wording, summary, currency |
 | State | saved, sample |
-| Views | app, rows, strokes, spelling, totals, entry, menu, verdict, planner, name_field |
-| Dialogs | slip, details, respell, new_survey |
+| Views | app, rows, strokes, spelling, price_list, totals, entry, menu, verdict, planner, name_field |
+| Dialogs | slip, price_form, details, respell, new_survey |
 
 It uses Stet's look, icons, dialog, menus and toasts, and extra/data_table for Part B. These parts
 might have fitted, and were left out:
 
-- **extra/data_table, for the tally itself.** That's a list of thumb-sized buttons, which must never
-  be sorted or split into pages, and whose cells swap sides for a left hand.
+- **extra/data_table, for the tally itself and the price list.** Each is a list of thumb-sized
+  buttons, which must never be sorted by a tap or split into pages, and whose cells swap sides for a
+  left hand.
 - **extra/undo** restores whole earlier versions, so it would take back prices and ticks too.
 - **widgets/combobox** would suggest spellings, which invites recording a near miss as a known one.
 - **extra/diff_view** marks lines and words, and a misspelling needs letters. The `diff` library
