@@ -7,7 +7,7 @@ It has no server, and keeps the survey in your browser.
 It opens on a sample, so play with that and then press **Start your own**.
 
 - **Tap a row** for each listener. Type a new spelling once, at the foot, and it gets a row.
-- **Tap a row's price** to give it a price of its own, to say who owns it, or to correct your typing.
+- **Tap a row's price** to enter its own price, to say who owns it, or to correct your typing.
 - **Tap a line of the price list** to price every name with that ending at once.
 - **Tick the names to buy,** and the foot shows how the share that reaches the site grows.
 - **Part B** ranks the names by what each listener costs. **Part C** picks the best for a budget.
