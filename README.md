@@ -21,6 +21,25 @@ of phones, and not on a real phone.
     stet prove          # proves the claims
     stet release        # writes the site to site/dist
 
+## An open question
+
+Should Undo also remove a row that has its own price, a tick or an owner? The ticket "Let Undo take
+an emptied row away" makes no exception for one, but such a row stays for now. SPEC.md says that Undo
+leaves prices and ticks alone, and they would go with the row. So would an owner, and if the name
+were heard again, someone else's could be ticked and counted, or one of ours suggested.
+
+## Undo
+
+Undo takes off the newest stroke. If that was a misspelling's only stroke, its row goes in the same
+tap, and the foot says "Took a stroke off ackme.com, and removed its row". It makes no difference
+how or when the row began.
+
+- The site's row always stays.
+- A row stays if it has its own price, even 0, a tick or an owner. A list price doesn't keep it.
+- No other row is touched, even an empty one. Tap an empty row's price to remove it.
+- A removed spelling that's heard again starts a new row, which goes last.
+- Typing a spelling that has no row, and then pressing Undo, leaves the survey just as it was.
+
 ## Which names are accepted
 
 A new spelling, a correction or a new survey's name has to be one that can be registered by itself.
@@ -38,8 +57,8 @@ acme.school.nz doesn't.
 
 An older survey may have names that the rule refuses. It opens as it was saved. Such a row works like
 any other, so it can be ticked and counted, and typing its whole name finds it. Once it's corrected
-or removed, it can't come back. If the site is such a name, a spelling with no ending gets the
-ending of the site's parent.
+or removed, even by Undo, it can't come back. If the site is such a name, a spelling with no ending
+gets the ending of the site's parent.
 
 ## Fees and the price list
 
@@ -51,7 +70,8 @@ and the summary all use that fee.
   ww.akme.com has the ending .akme.com.
 - An ending has a line if any row has it, the site's included, or if it has a list price. The site's
   comes first, and the rest are in the alphabetical order of the browser's language.
-- Changing the list never changes an own price, a stroke, a tick or an owner. Undo leaves it alone.
+- Changing the list never changes an own price, a stroke, a tick or an owner. Undo changes no
+  list price, though an unpriced ending's line goes with its last row.
 - The list is saved with the survey, shared by tabs, and printed. The sample and each new survey
   start with no list prices, and a form that has one isn't blank.
 - If Part B has unpriced names, a budget's answer is followed by their number.
@@ -121,7 +141,6 @@ print were checked by hand alone.
   site. If it was mistyped, start again.
 - Rows stay in the order that they were first heard, so that your thumb can learn them.
 - Undo is only for strokes. Correcting or removing a row, and Tick only these, can't be taken back.
-- A row that Undo empties stays, with its price and tick. Tap its price to remove it.
 - Correcting a row moves its strokes, but not its price or marks, which were about another name.
 - A name with no fee isn't treated as free. The bill mentions it, and a budget leaves it out.
 - Names with the same fee can tie for a budget, and then just one of the best choices is suggested.
