@@ -52,7 +52,11 @@ fn note(reading: domain.Reading) -> Text {
     return if saved.form.has_row(name) { "Counts under {name}" } else { "Starts a row for {name}" }
   }
 
-  if saved.undone is some(name) { return "Took a stroke off {name}" }
+  if saved.undone is some(undone) {
+    took = "Took a stroke off {undone.name}"
+    return if undone.is_row_removed { "{took}, and removed its row" } else { took }
+  }
+
   latest = saved.form.strokes.last() else return "Tap a row, or type a spelling that has none yet."
   "Listener {saved.form.strokes.size} spelled {latest}"
 }

@@ -43,14 +43,14 @@ test "Undo takes strokes off newest first, even after a reload, until there are 
   enter(tab, "floor")
   tab.reload()
   tab.click("Undo")
-  expect shown_note(tab) == "Took a stroke off floor.com"
-  expect person.rows(tab)[1] == "flowerandtime.com 8" and person.rows(tab)[5] == "floor.com 0"
+  expect shown_note(tab) == "Took a stroke off floor.com, and removed its row"
+  expect person.rows(tab)[1] == "flowerandtime.com 8" and person.rows(tab).size == 5
   tab.click("Undo")
   expect person.rows(tab)[1] == "flowerandtime.com 7"
   for _ in 0..30 { tab.click("Undo") }
   expect tab.is_disabled("Undo") and tab.count(css(".five")) == 0
-  tab.click("Add a stroke to floor.com")
-  expect shown_note(tab) == "Listener 1 spelled floor.com"
+  tab.click("Add a stroke to flourandtime.com")
+  expect shown_note(tab) == "Listener 1 spelled flourandtime.com"
 }
 
 test "on a phone, a new row comes into view above the foot, and the keyboard goes away" {
@@ -73,7 +73,7 @@ test "a name under another is refused, and nothing is recorded" {
   expect person.rows(tab) == ["acme.com 1", "akme.com 1"]
   expect person.totals(tab)[0] == "1 of 2 listeners"
   tab.click("Undo")
-  expect person.rows(tab) == ["acme.com 1", "akme.com 0"]
+  expect person.rows(tab) == ["acme.com 1"]
 }
 
 test "a country's ending is accepted, and a refusal names the parent" {

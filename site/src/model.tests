@@ -110,7 +110,14 @@ pub fn Model.play(edit self, move: Move) {
       @heard.push(name)
       if not @has_row(name) { @rows.push(Row { name }) }
     }
-    :undo => _ = @heard.pop()
+    :undo => {
+      name = @heard.pop() else panic("there's no stroke to undo")
+      if not @heard.has(name) {
+        @rows.retain(row => {
+          row.name != name or row.cents is not none or row.is_ticked or row.owner != :nobody
+        })
+      }
+    }
     :tick(name) => @row(name).is_ticked = not @row(name).is_ticked
     :own(name, owner) => {
       @row(name).owner = owner

@@ -1,5 +1,5 @@
 // Steps and questions that the page tests share.
-import test_tabs { BrowserTab, css }
+import test_tabs { BrowserTab, css, open_tab }
 
 // Each row as "name count".
 pub fn rows(tab: BrowserTab) -> List<Text> {
@@ -61,4 +61,11 @@ pub fn start_survey(tab: BrowserTab, site: Str) {
   tab.click("New survey…")
   tab.type("Your domain, spelled correctly", site)
   tab.click("Start")
+}
+
+pub fn survey_of_acme(spellings: [Str]) -> BrowserTab {
+  tab = open_tab("/")
+  start_survey(tab, "acme.com")
+  for spelling in spellings { enter(tab, spelling) }
+  tab
 }

@@ -41,6 +41,9 @@ test "the suggestion follows the strokes as they're undone" {
 test "either answer is followed by the number of Part B's names that have no price" {
   tab = open_tab("/")
   for spelling in ["floor", "flour.io", "undone"] { person.enter(tab, spelling) }
+
+  // The tick keeps the row once it's empty, and an empty row isn't in Part B.
+  tab.click("Buy undone.com")
   tab.click("Undo")
   (limit, answer) = each(
     ("1", "That isn’t enough for any name that has a price."),

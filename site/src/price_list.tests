@@ -1,14 +1,7 @@
 import test_tabs { BrowserTab, css, open_tab, role }
-import ./person { enter, fees, price_list, set_list_price, set_price, start_survey }
+import ./person { enter, fees, price_list, set_list_price, set_price, start_survey, survey_of_acme }
 
 with test_tabs
-
-fn survey_of_acme(spellings: [Str]) -> BrowserTab {
-  tab = open_tab("/")
-  start_survey(tab, "acme.com")
-  for spelling in spellings { enter(tab, spelling) }
-  tab
-}
 
 // Six listeners, with .com at $12 and .uk at $5.
 fn priced_by_ending() -> BrowserTab {
@@ -74,6 +67,7 @@ test "a row's slip gives its ending's list price, and keeps it out of the field"
 test "new and corrected rows get the list price, which outlasts Undo, a refusal and a reload" {
   tab = priced_by_ending()
   enter(tab, "ackme")
+  expect fees(tab).last() == "$12 list"
   tab.click("Undo")
   set_price(tab, "acmy.com", "99")
   person.set_owner(tab, "acmy.com", "Already ours")
@@ -83,9 +77,8 @@ test "new and corrected rows get the list price, which outlasts Undo, a refusal 
   expect tab.is_visible("Enter an amount from 0 to 1,000,000, such as 12 or 9.50.")
   tab.click("Cancel")
   if each(false, true) { tab.reload() }
-  expect person.rows(tab)
-    == ["acme.com 1", "akme.com 2", "acme.uk 1", "acme.co.uk 1", "ackme.com 0", "acmy.uk 1"]
-  expect fees(tab) == ["$12 list", "$5 list", "Price?", "$12 list", "$5 list"]
+  expect person.rows(tab) == ["acme.com 1", "akme.com 2", "acme.uk 1", "acme.co.uk 1", "acmy.uk 1"]
+  expect fees(tab) == ["$12 list", "$5 list", "Price?", "$5 list"]
   expect price_list(tab) == [".com $12", ".co.uk Price?", ".uk $5"]
 }
 
@@ -110,11 +103,7 @@ test "a priced ending outlasts its rows, and is worth asking about" {
   tab = survey_of_acme(["acme.io", "acme.net"])
   set_list_price(tab, ".io", "40")
   for _ in 0..2 { tab.click("Undo") }
-  for name in ["acme.io", "acme.net"] {
-    tab.click("Price and owner of {name}")
-    tab.click("Remove this empty row")
-  }
-
+  expect person.rows(tab) == ["acme.com 0"]
   expect price_list(tab) == [".com Price?", ".io $40"]
   start_survey(tab, "akme.com")
   expect tab.is_visible("Clear the survey of acme.com?")

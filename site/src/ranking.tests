@@ -24,6 +24,7 @@ test "a name with an owner and an empty row aren't on offer" {
   var survey = tallied([("taken.com", 5), ("undone.com", 1)])
   survey.set_price("taken.com", 1)
   survey.set_owner("taken.com", each(Owner.us, Owner.someone_else))
+  survey.set_price("undone.com", 1)
   _ = survey.undo()
   expect steps(survey).is_empty()
 }

@@ -37,6 +37,7 @@ test "a row can be removed only once it's empty" {
   tab.click("Price and owner of oops.com")
   expect not tab.is_visible("Remove this empty row")
   tab.press("escape")
+  tab.click("Buy oops.com")
   tab.click("Undo")
   tab.click("Price and owner of oops.com")
   tab.click("Remove this empty row")

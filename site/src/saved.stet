@@ -7,7 +7,7 @@ import ./domain { Domain, Problem, Registrable }
 import ./reach { Bill, Reach }
 import ./sample
 import ./sheet { Sheet }
-import ./survey { Owner, Price, Survey }
+import ./survey { Owner, Price, Survey, Undone }
 
 // A walk round the office is hard to repeat, so it's kept where a killed browser won't lose it.
 live slot = storage.slot(
@@ -36,8 +36,8 @@ pub live is_unreadable = @slot.is_unreadable and not @is_unsaved
 pub type Work = readable(Survey) | unreadable
 pub live work: Work = if @is_unreadable { :unreadable } else { :readable(@form) }
 
-// The row that Undo has just taken a stroke from, until the strokes change again.
-pub var undone: Text? = none
+// What Undo has just done, until the strokes change again.
+pub var undone: Undone? = none
 
 task guard_unsaved_work {
   run while @is_unsaved

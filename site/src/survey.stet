@@ -115,13 +115,35 @@ pub fn Survey.add_stroke(edit self, name: Domain) -> ignorable Bool {
   true
 }
 
-// The stroke's row stays even if it's now empty, since it may carry a price or a tick.
-pub fn Survey.undo(edit self) -> Text? {
-  claim result == (old @strokes).last()
-  claim @strokes == (old @strokes)[..max(old @strokes.size - 1, 0)]
-  claim @site == old @site and identical(@variants, old @variants)
+pub data Undone { name: Text, is_row_removed: Bool }
 
-  @strokes.pop()
+// A misspelling's row goes with its only stroke, unless a price, a tick or an owner would go too.
+pub fn Survey.undo(edit self) -> Undone? {
+  claim result?.name == (old @strokes).last()
+  claim @strokes == (old @strokes)[..max(old @strokes.size - 1, 0)]
+  claim @site == old @site
+  claim if result is some(undone) {
+    undone.is_row_removed
+      == (old @count(undone.name) == 1
+        and (old @variants).get(undone.name) == Variant { price: none, mark: :open })
+  }
+
+  claim if result is some(undone) and undone.is_row_removed {
+    @variants.keys() == (old @variants).keys().filter(name => name != undone.name)
+  } else {
+    identical(@variants, old @variants)
+  }
+
+  claim every name, variant in @variants { (old @variants).get(name) == variant }
+
+  // Whichever row goes, nothing that was entered about a name is lost.
+  claim every name, variant in old @variants {
+    if variant.price is not none or variant.mark != :open { @variants.get(name) == variant }
+  }
+
+  name = try @strokes.pop()
+  if @variants.get(name) == Variant {} { @remove_if_empty(name) }
+  Undone { name, is_row_removed: not @has_row(name) }
 }
 
 pub fn Survey.set_ticked(edit self, name: Str, is_ticked: Bool) {

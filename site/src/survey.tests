@@ -10,7 +10,7 @@ test "undoing a row's only stroke keeps its price and tick" {
   var survey = tallied([("akme.com", 1)])
   survey.set_price("akme.com", 12.50)
   survey.set_ticked("akme.com", true)
-  expect survey.undo() == "akme.com"
+  expect survey.undo() == Undone { name: "akme.com", is_row_removed: false }
   expect survey.undo() is none
   expect survey.variants.get("akme.com") == Variant { price: 12.50, mark: :ticked }
 }
@@ -51,6 +51,7 @@ test "correcting or removing a row leaves the others in their order" {
   meant: Text = "e.com"
   survey.respell("a.com", meant)
   expect survey.variants.keys() == ["b.com", "c.com", "d.com", "e.com"]
+  for name in ["b.com", "c.com", "d.com"] { survey.set_ticked(name, true) }
   for _ in 0..3 { _ = survey.undo() }
   for name in ["b.com", "e.com", "acme.com", "unheard.com"] { survey.remove_if_empty(name) }
   expect survey.variants.keys() == ["c.com", "d.com", "e.com"]

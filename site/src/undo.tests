@@ -1,0 +1,90 @@
+// When Undo takes a row away, and when it leaves one.
+import test_tabs { BrowserTab, css, open_tab }
+import ./person { enter, price_list, rows, survey_of_acme, totals }
+
+with test_tabs
+
+// Presses Undo, and returns the note at the foot.
+fn undo(tab: BrowserTab) -> Text {
+  tab.click("Undo")
+  tab.texts(css("#entry-note"))[0]
+}
+
+test "Undo takes a typo's row away, from the summary too, and it stays away" {
+  tab = survey_of_acme(["acme", "akme", "ackme"])
+  expect undo(tab) == "Took a stroke off ackme.com, and removed its row"
+  expect rows(tab) == ["acme.com 1", "akme.com 1"]
+  expect totals(tab)[..2] == ["1 of 2 listeners", "50%"]
+  expect person.summary(tab).filter(line => line.contains("×"))
+    == ["1 × acme.com (our name)", "1 × akme.com (no price yet)"]
+  tab.reload()
+  expect rows(tab) == ["acme.com 1", "akme.com 1"]
+}
+
+test "a row goes only with its last stroke, the site's never does, and the form is then blank" {
+  tab = survey_of_acme(["akme", "akme", "acme"])
+  tab.reload()
+  expect undo(tab) == "Took a stroke off acme.com"
+  expect rows(tab) == ["acme.com 0", "akme.com 2"]
+  expect undo(tab) == "Took a stroke off akme.com"
+  expect rows(tab) == ["acme.com 0", "akme.com 1"]
+  expect undo(tab) == "Took a stroke off akme.com, and removed its row"
+  expect rows(tab) == ["acme.com 0"]
+  expect totals(tab)[0] == "Nobody asked yet" and tab.is_disabled("Undo")
+  person.start_survey(tab, "akme.com")
+  expect rows(tab) == ["akme.com 0"]
+}
+
+test "an unpriced ending's line goes with its last row" {
+  tab = survey_of_acme(["akme", "acme.net", "acme.io"])
+  expect price_list(tab) == [".com Price?", ".io Price?", ".net Price?"]
+  tab.click("Undo")
+  expect rows(tab) == ["acme.com 0", "akme.com 1", "acme.net 1"]
+  expect price_list(tab) == [".com Price?", ".net Price?"]
+  tab.click("Undo")
+  expect rows(tab) == ["acme.com 0", "akme.com 1"] and price_list(tab) == [".com Price?"]
+}
+
+test "a corrected row goes like any other, and a spelling that's heard again goes last" {
+  tab = survey_of_acme(["akme", "acmy", "acme"])
+  person.retype(tab, "akme.com", "akmee")
+  tab.click("Correct it")
+  expect rows(tab) == ["acme.com 1", "acmy.com 1", "akmee.com 1"]
+  for _ in 0..2 { tab.click("Undo") }
+  expect rows(tab) == ["acme.com 0", "akmee.com 1"]
+  enter(tab, "acmy")
+  expect rows(tab) == ["acme.com 0", "akmee.com 1", "acmy.com 1"]
+  for _ in 0..2 { tab.click("Undo") }
+  expect rows(tab) == ["acme.com 0"]
+}
+
+test "a list price doesn't keep a row, and outlasts it" {
+  tab = open_tab("/")
+  person.set_list_price(tab, ".com", "10")
+  before = (rows(tab), person.fees(tab))
+  enter(tab, "flourandthime")
+  expect totals(tab)[0] == "17 of 31 listeners"
+  tab.click("Undo")
+  expect (rows(tab), person.fees(tab)) == before and price_list(tab) == [".com $10"]
+  expect totals(tab) == ["17 of 30 listeners", "37% → 57%", "1 tick catches 6 more for $12 a year."]
+  tab.click("Undo")
+  expect rows(tab)[0] == "flourandthyme.com 10" and totals(tab)[0] == "16 of 29 listeners"
+}
+
+// As the page wrote it when Undo left every row.
+const survey_with_empty_row = `{"survey":{"site":"acme.com",`
+  + `"variants":{"akme.com":{"mark":"open"}},"strokes":["acme.com"],"list_prices":{}},`
+  + `"currency":"usd","is_sample":false}`
+
+test "an older survey's empty row stays until it's removed by hand" {
+  tab = open_tab("/")
+  tab.store(:unsent, "tally", survey_with_empty_row)
+  tab.reload()
+  expect rows(tab) == ["acme.com 1", "akme.com 0"]
+  enter(tab, "acmy")
+  tab.click("Undo")
+  expect rows(tab) == ["acme.com 1", "akme.com 0"]
+  tab.click("Price and owner of akme.com")
+  tab.click("Remove this empty row")
+  expect rows(tab) == ["acme.com 1"]
+}
