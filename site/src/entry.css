@@ -13,8 +13,10 @@
   white-space: nowrap;
 }
 
-/* A refusal is never cut short, since its reason comes last. */
-.note.problem { color: var(--red-pen); white-space: normal; overflow-wrap: anywhere }
+.note.problem { color: var(--red-pen) }
+
+/* These are never cut short, since a refusal's reason comes last, and so does a row's removal. */
+.note.problem, .note.removal { white-space: normal; overflow-wrap: anywhere }
 
 .controls, form {
   display: flex;

@@ -11,6 +11,7 @@ pub view Entry() {
   // Half a name is often not a name yet, so a problem shows only after Add has been pressed.
   var problem: domain.Problem? = none
   live reading = saved.form.parse(@typed)
+  live tells_of_removal = @reading is :refused(_) and saved.undone?.is_row_removed == true
 
   fn add() {
     match copy @reading {
@@ -24,7 +25,13 @@ pub view Entry() {
   }
 
   <div class="entry">
-    <p id="entry-note" class="note" role="status" class.problem={@problem is not none}>
+    <p
+      id="entry-note"
+      class="note"
+      role="status"
+      class.problem={@problem is not none}
+      class.removal={@tells_of_removal}
+    >
       if @problem is some(found) { {found.message()} } else { {note(@reading)} }
     </p>
     <div class="controls">

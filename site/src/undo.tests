@@ -88,3 +88,15 @@ test "an older survey's empty row stays until it's removed by hand" {
   tab.click("Remove this empty row")
   expect rows(tab) == ["acme.com 1"]
 }
+
+test "on a small phone, all of the note about a removed row shows, and Undo stays where it was" {
+  tab = open_tab("/")
+  tab.resize(320, 568)
+  for name in ["flourandthime.com", "{"a".repeat(63)}.com"] {
+    enter(tab, name)
+    button = tab.bounding_box("Undo")
+    expect undo(tab) == "Took a stroke off {name}, and removed its row"
+    expect not tab.overflows_horizontally(css("#entry-note"))
+    expect tab.bounding_box("Undo") == button
+  }
+}
