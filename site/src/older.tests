@@ -87,6 +87,15 @@ test "no control brings back an older row that another tab has just removed" wit
   expect rows(tab) == ["shop.acme.com 0", "oops.com 1"]
 }
 
+test "an older row that Undo has removed doesn't come back" with test_tabs {
+  tab = open_shop_survey()
+  person.set_price(tab, "akme.acme.com", "")
+  for control in ["Buy akme.acme.com", "Undo"] { tab.click(control) }
+  enter(tab, "akme.acme.com")
+  expect tab.is_visible("akme.acme.com can’t be registered by itself. It’s part of acme.com.")
+  expect rows(tab) == ["shop.acme.com 2"]
+}
+
 fn older_survey(site: Str, row: Str) -> Survey {
   text =
     `{"site":"SITE","variants":{"ROW":{"price":5,"mark":"taken"}},"strokes":["ROW","SITE","ROW"]}`

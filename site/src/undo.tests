@@ -71,6 +71,55 @@ test "a list price doesn't keep a row, and outlasts it" {
   expect rows(tab)[0] == "flourandthyme.com 10" and totals(tab)[0] == "16 of 29 listeners"
 }
 
+// Each of these is entered for akme.com, and `fee` is what its row then shows.
+table Entered | fee: Str {
+  price       | "$8"
+  zero_price  | "$0"
+  tick        | "Price?"
+  ours        | "Ours"
+  taken       | "Taken"
+}
+
+fn set_entered(tab: BrowserTab, entered: Entered, is_set: Bool) {
+  match entered {
+    :tick => tab.click("Buy akme.com")
+    :price | :zero_price if not is_set => person.set_price(tab, "akme.com", "")
+    :ours | :taken if not is_set => person.set_owner(tab, "akme.com", "Nobody yet")
+    :price => person.set_price(tab, "akme.com", "8")
+    :zero_price => person.set_price(tab, "akme.com", "0")
+    :ours => person.set_owner(tab, "akme.com", "Already ours")
+    :taken => person.set_owner(tab, "akme.com", "Owned by someone else")
+  }
+}
+
+test "a row's own price, tick or owner keeps it, until that's cleared" {
+  entered = Entered.all[each(0..Entered.all.size)]
+  tab = survey_of_acme(["akme"])
+  set_entered(tab, entered, true)
+  expect undo(tab) == "Took a stroke off akme.com"
+  expect rows(tab) == ["acme.com 0", "akme.com 0"] and person.fees(tab) == [entered.fee]
+  expect tab.is_checked("Buy akme.com") == (entered == :tick)
+
+  set_entered(tab, entered, false)
+  tab.click("Add a stroke to akme.com")
+  expect undo(tab) == "Took a stroke off akme.com, and removed its row"
+  expect rows(tab) == ["acme.com 0"]
+}
+
+test "Undo keeps a row that another tab has just priced, ticked or given a stroke" {
+  tab = open_tab("/")
+  shown = `{"survey":{"site":"a.com","variants":{"b.com":{}},"strokes":["b.com"]}}`
+  tab.store(:unsent, "tally", shown)
+  (theirs, count) = each(
+    (shown.replace(`{}`, `{"price":5}`), 0),
+    (shown.replace(`{}`, `{"mark":"ticked"}`), 0),
+    (shown.replace(`["b.com"]`, `["b.com","b.com"]`), 1),
+  )
+  tab.store(:unsent, "tally", theirs, is_heard: false)
+  expect undo(tab) == "Took a stroke off b.com"
+  expect rows(tab) == ["a.com 0", "b.com {count}"]
+}
+
 // As the page wrote it when Undo left every row.
 const survey_with_empty_row = `{"survey":{"site":"acme.com",`
   + `"variants":{"akme.com":{"mark":"open"}},"strokes":["acme.com"],"list_prices":{}},`

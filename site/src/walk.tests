@@ -42,6 +42,11 @@ test "random taps and typing don't break the page" with test_tabs {
 
 type RareCase =
   | empties_billed_row
+  | empties_row_with_only_a_price
+  | empties_row_with_only_a_tick
+  | empties_row_with_only_an_owner
+  | undo_removes_row_above_another
+  | undo_removes_row_with_list_price
   | removes_billed_row
   | loses_billed_name
   | corrects_to_site
@@ -66,6 +71,7 @@ fn rare_case(form: Model, move: Move) -> RareCase? {
   match move {
     :undo if form.heard.last() is some(name) and billed.has(name) and form.count(name) == 1 =>
       :empties_billed_row
+    :undo => rare_undo(form)
     :remove(name) if billed.has(name) => :removes_billed_row
     :remove(name) if name.ending != :com and form.list_cents.has(name.ending) =>
       :priced_ending_loses_its_row
@@ -85,6 +91,20 @@ fn rare_case(form: Model, move: Move) -> RareCase? {
   }
 }
 
+fn rare_undo(form: Model) -> RareCase? {
+  name = try form.heard.last()
+  if form.count(name) > 1 { return none }
+  row = try form.rows.first_where(other => other.name == name)
+  match (row.cents is not none, row.is_ticked, row.owner != :nobody) {
+    (true, false, false) => :empties_row_with_only_a_price
+    (false, true, false) => :empties_row_with_only_a_tick
+    (false, false, true) => :empties_row_with_only_an_owner
+    (false, false, false) if form.rows.last() != row => :undo_removes_row_above_another
+    (false, false, false) if form.fee(row) is not none => :undo_removes_row_with_list_price
+    else => none
+  }
+}
+
 // Takes the first chance at each rare case, and otherwise moves at random.
 fn seeded_walk(seed: Int) -> List<Move> {
   var walk = List<Move>(), form = Model {}, generator = random.new(u64(seed))
@@ -95,6 +115,10 @@ fn seeded_walk(seed: Int) -> List<Move> {
       if not moves.is_empty() { kinds.grow_by(weight, moves) }
       rare.extend(moves.filter(move => rare_case(form, move) is some(case) and not seen.has(case)))
     }
+
+    // Seeking Undo's cases keeps a form too small for some of the others, so only half the walks
+    // do.
+    if seed % 2 == 0 and rare_undo(form) is not none { rare.retain(move => move != :undo) }
 
     choices = if rare.is_empty() { kinds[generator.below(kinds.size)] } else { rare }
     move = choices[generator.below(choices.size)]
