@@ -300,6 +300,21 @@ pub proof fn plain_spellings_never_share_a_row(survey: Survey, one: Str, other: 
   domain.a_plain_spelling_reads_as_itself(other, ending)
 }
 
+// This is here for its claim. The rows, the price list and the totals all come from the survey.
+pub fn added_and_undone(survey: Survey, name: Domain) -> Survey {
+  require not survey.has_row(name) and is_registrable(name)
+  claim result == survey and result.variants.keys() == survey.variants.keys()
+
+  var changed = survey
+  changed.add_stroke(name)
+  prove changed.count(name) == 1
+  _ = changed.undo()
+  prove changed.strokes == survey.strokes
+  prove changed.variants.keys() == survey.variants.keys()
+  prove changed.variants == survey.variants
+  changed
+}
+
 pub proof fn every_listener_is_in_one_row(survey: Survey) {
   spec rows = [survey.site] + survey.variants.keys()
   claim every stroke in survey.strokes { rows.count(row => row == stroke) == 1 }
