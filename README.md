@@ -100,7 +100,9 @@ nobody owns can be ticked, billed, ranked in Part B or suggested.
 | A name has the same fee everywhere. | A fee is the name's own price, or else the list price of all that follows its first dot. The bill and Parts B and C use that fee. | That the row and the summary show it, and when a row says "list". |
 | Changing the list changes nothing else. | It sets or clears that ending's price, and leaves every other ending, own price, stroke, tick and owner alone. Nothing else but starting over changes the list. | |
 | The price list has the right lines. | It has the site's ending first, and each ending that has a row or a list price, once, and no other. | That the rest are in alphabetical order. |
-| Undo removes the last stroke, and leaves prices and ticks alone. | It removes that stroke, and changes nothing else in the survey. | |
+| Undo removes the last stroke, and leaves prices and ticks alone. | It removes that stroke, and no other. No own price, list price, tick or owner is changed or lost. | |
+| Undo takes an emptied row away. | It removes a row just when it takes a misspelling's only stroke, and that row has no own price, tick or owner. Every other row stays as it was, in its order. | The note at the foot. |
+| Undo takes a new spelling back completely. | Adding an accepted spelling that has no row, and then undoing it, gives the same survey, with its rows in the same order. | That the page then shows the same rows, price list and totals. |
 | Rows stay in their order. | No change reorders them. Only a new spelling or a correction starts one, which goes last, with no price or mark. Only a corrected or an empty one goes. | |
 | The bill is what the ticked names cost. | It's the sum of their fees, with a count of those that have none. | Its wording. |
 | A rounded share doesn't mislead. | It's 0% only for nobody, and 100% only for everybody. Otherwise it's the nearest percent from 1 to 99. | |
@@ -140,7 +142,7 @@ print were checked by hand alone.
 - The company's own name has no fee, and no owner to choose. Its listeners always reach the
   site. If it was mistyped, start again.
 - Rows stay in the order that they were first heard, so that your thumb can learn them.
-- Undo is only for strokes. Correcting or removing a row, and Tick only these, can't be taken back.
+- Undo takes back only strokes. Correcting or removing a row, and Tick only these, can't be taken back.
 - Correcting a row moves its strokes, but not its price or marks, which were about another name.
 - A name with no fee isn't treated as free. The bill mentions it, and a budget leaves it out.
 - Names with the same fee can tie for a budget, and then just one of the best choices is suggested.
