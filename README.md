@@ -38,7 +38,8 @@ how or when the row began.
 - A row stays if it has its own price, even 0, a tick or an owner. A list price doesn't keep it.
 - No other row is touched, even an empty one. Tap an empty row's price to remove it.
 - A removed spelling that's heard again starts a new row, which goes last.
-- Typing a spelling that has no row, and then pressing Undo, leaves the survey just as it was.
+- Adding a spelling that has no row, and then pressing Undo, leaves the survey just as it was. One
+  that was refused or only typed has no stroke, so Undo then takes off the listener before it.
 
 ## Which names are accepted
 
@@ -88,39 +89,45 @@ nobody owns can be ticked, billed, ranked in Part B or suggested.
 
 ## The rules, and how each is checked
 
+The proofs know a name only by its shape, as in "Which names are accepted". So a name that nobody
+sells, such as acme.123, can still get a row. And ww.abc.io can be ticked and counted even when
+abc.io is someone else's.
+
 | Rule | Proved | Only tested |
 |-|-|-|
 | Every listener counts in exactly one row. | Each stroke belongs to one row, and the rows' counts add up to the number of listeners. Correcting or removing a row loses nobody. | |
 | Spellings that differ only in capitals or a leading www share a row. | Capitals from A to Z, and a leading `www.`, never change how a spelling is read. No two rows differ only in those, and a row's name finds that row, with or without them. | Other capitals, such as É. A www before a space. Which new names are well formed. |
 | Different names get different rows. | An accepted spelling made only of a to z, digits and hyphens reads as exactly those characters, a dot and the usual ending, and no two such spellings share a row. Both assume that Stet's unicode library leaves those characters alone. | That assumption. That the usual ending is the site's. Spellings with any other character. |
-| A name that can't be registered never gets a new row, and never becomes the site. | Every row that a change adds passes the test of a name's parts, and so does a new survey's site. Only starting over changes the site. A name gets its stroke just when it passes or already has a row, and otherwise the survey is untouched. | That this test is the rule in "Which names are accepted". The parent, and the message. |
+| A name that can't be registered never gets a new row, and never becomes the site. | Every new row, and a new survey's site, passes the page's check of a name's shape. Only starting over changes the site. A name that passes or already has a row gets its stroke, and any other changes nothing. | That this check is the rule in "Which names are accepted". What a refusal says. |
 | An older survey opens, with every listener, price and mark. | | All of it. |
-| Someone else's name never counts as reaching the site. | The number reached is exactly those who spelled the site, a name of ours or a ticked name, whatever the list says. Someone else's name can't be ticked, and loses any tick that it had. | |
+| Someone else's name never counts as reaching the site. | The number reached is exactly those who spelled the site, a name of ours or a ticked name. Someone else's name can't be ticked, and loses any tick that it had. | |
 | A name of ours always counts, once, and is never billed or suggested. | Its listeners are counted as reached, and not as right or caught. It loses any tick and can't get another, so it's never in the bill. It's in neither Part B nor any budget's suggestion. The share before the arrow is the one with nothing ticked. A change of owner keeps the row's own price. | Its stamp, its part of the bar and legend, and the summary. |
 | A name has the same fee everywhere. | A fee is the name's own price, or else the list price of all that follows its first dot. The bill and Parts B and C use that fee. | That the row and the summary show it, and when a row says "list". |
-| Changing the list changes nothing else. | It sets or clears that ending's price, and leaves every other ending, own price, stroke, tick and owner alone. Nothing else but starting over changes the list. | |
+| Changing a list price changes nothing else. | It sets or clears that ending's price, and leaves every other ending, own price, stroke, tick and owner alone. The only other way to change a list price is to start over. | |
 | The price list has the right lines. | It has the site's ending first, and each ending that has a row or a list price, once, and no other. | That the rest are in alphabetical order. |
 | Undo removes the last stroke, and leaves prices and ticks alone. | It removes that stroke, and no other. No own price, list price, tick or owner is changed or lost. | |
 | Undo takes an emptied row away. | It removes a row just when it takes a misspelling's only stroke, and that row has no own price, tick or owner. Every other row stays as it was, in its order. | The note at the foot. |
 | Undo takes a new spelling back completely. | Adding an accepted spelling that has no row, and then undoing it, gives the same survey, with its rows in the same order. | That the page then shows the same rows, price list and totals. |
-| Rows stay in their order. | No change reorders them. Only a new spelling or a correction starts one, which goes last, with no price or mark. Only a corrected or an empty one goes. | |
+| Rows stay in their order. | No change reorders them. Only a new spelling or a correction starts one, which goes last, with no own price, tick or owner. Only a corrected or an empty row is ever removed. | |
 | The bill is what the ticked names cost. | It's the sum of their fees, with a count of those that have none. | Its wording. |
 | A rounded share doesn't mislead. | It's 0% only for nobody, and 100% only for everybody. Otherwise it's the nearest percent from 1 to 99. | |
-| Part B puts the best value first. | It has each misspelling that has a stroke and no owner, once, and no other. The cheaper listener comes first, then the larger crowd, and unpriced names last. A listener's cost is right to the nearest cent. | |
+| Part B puts the best value first. | It has each misspelling that has a stroke and no owner, once, and no other. The lowest fee per listener comes first, a tie goes to the name with more listeners, and unpriced names come last. The fee per listener is right to the nearest cent. | |
 | A budget's suggestion is the best that it can buy. | It's within the budget, and has only Part B's priced names, each at most once. No other choice of those within the budget catches more, or as many for less. | When it says "That's what's ticked". The number that it gives as not considered. |
-| Parts B and C agree with the foot. | Ticking just the suggestion, or just Part B's names down to any line, gives the foot the same share and fee. Where Part B has "?", the bill has an unpriced name. No ticks reach more listeners than "the most you can reach", and ticking everything reaches that many. | Turning that most into a percentage. |
-| Real answers are cleared only after a yes. | Starting over replaces only the sample, a form with no strokes, misspellings or list prices, or the very answers, prices and ticks that it's told were agreed to. No control names work as agreed to without a yes about it. | The step between those two, which reads the newest save from any tab. The question's wording. |
+| Parts B and C agree with the foot. | Ticking just the suggestion, or just Part B's names down to any line, gives the foot the same share and fee. Where Part B has "?", the bill has an unpriced name. No choice of ticks reaches more listeners than "the most you can reach", and ticking everything reaches that many. | Turning that most into a percentage. |
+| Your own survey is cleared only after a yes. | Two halves are proved. No control passes a survey on for clearing without a yes about it. And starting over clears only that very survey, a form with no strokes, misspellings or list prices, or the sample, even with your strokes on it. | The step that joins the halves, which reads the newest save from any tab. The question's wording. |
 
-**Checked as it runs.** A name's form is checked on every call: when it's typed, and again before it
-gets a stroke or a row. A typed name that failed would be refused, and it's only tested that none
-does. That a new site can be registered is also checked again as its survey starts. A saved survey
-is checked whenever it's read. One with a name such as `WWW.Acme.com`, or a listener in no row, is
-reported as unreadable. Nothing is then recorded until you agree to clear it, which is only tested.
+**Checked as it runs.** The page tidies each typed name, by dropping capitals, a leading www and the
+like. That the result is tidy is checked on every call, and again before it gets a stroke or a row.
+It's only tested that this check never refuses a good name. A new site's shape is checked again as
+its survey starts. A saved survey is checked whenever it's read. One with a name such as
+`WWW.Acme.com`, or a listener in no row, is reported as unreadable. Nothing is then recorded until
+you agree to clear it, which is only tested.
 
-**Where the proofs stop.** They cover calls that return, so they don't rule out a panic. The last
-rule's proof also covers the page's handlers, and relies on Stet's experimental model of a page. The
-rest are about the rules' functions. That the controls call the right ones, and that the page draws
-and saves their answers, is only tested.
+**Where the proofs stop.** They don't rule out a tap that ends in an error. They're about the
+functions that change a survey and work out its figures. It's only tested that each control calls
+the right one, on the survey that was on screen, and that the page draws and saves the answer. The
+one proof about the controls is the last rule's yes, and it relies on Stet's experimental model of a
+page.
 
 **The page's tests** take eight walks of 80 moves, with strokes, Undo, ticks, owners, own and list
 prices, corrections, removals, budgets and reloads. After each move they compare the rows, the price
