@@ -1,5 +1,84 @@
 # Reviews
 
+## 2027-01-08, second review, of 8751607
+
+Four bugs, each of which needs an unusual situation. The first loses listeners. The code hasn't
+changed since the review below, so its two bugs are still open.
+
+### What was tried
+
+The built page, in Chromium with touch, where the review below didn't look. Not a real phone.
+
+- Tapping just as the page opens after a killed browser. Frozen tabs, and two windows tapped in turn.
+- Surveys saved by real builds of four earlier versions, with odd names. All opened unchanged.
+- Storage that's blocked, a clock set back, and the page served from a subfolder over plain HTTP.
+- A keyboard that composes its text, amounts typed a key at a time, Escape on a slip and on the
+  question, and taps on a row and on Undo while the budget is invalid.
+- Hebrew, Arabic, Turkish and xn-- names, and endings such as .constructor and .5.
+- Larger text, a phone on its side, dark and forced colors, and the labels for a screen reader.
+
+### Bugs, worst first
+
+**1. After the browser is killed, a tap just as the page opens loses the latest listeners for good.**
+
+- Input: start a survey of acme.com, add `akme`, and quit the browser normally. Open it again, tap
+  acme.com ten times, wait 2 seconds, and kill the browser with SIGKILL. Open the page, and tap
+  akme.com as soon as the rows show.
+- Right answer: acme.com 10 and akme.com 2, or a refused tap. The ten were saved, since without the
+  tap they come back, and SPEC.md says that every listener counts.
+- What it did: acme.com 0 and akme.com 2, with no message, and the same after a reload. If the survey
+  was started on a first visit, just before the kill, the tap goes to the sample, and the whole
+  survey is gone.
+- The tap has to come before the count changes by itself. That took under 0.1 s, or up to 0.35 s
+  with the processor slowed six times. To hit it, send touches every 20 ms while the page loads, and
+  let only the first click on a row through. Six of seven tries lost listeners.
+
+**2. An accented name and its xn-- form count as two names, so Part C says to buy the site itself.**
+
+- Input: start a survey of `https://xn--mller-kva.de/`, which is the address that a browser makes of
+  müller.de. Add `müller` twice and `mueller` once, price .de at 10, and enter a budget of 10.
+- Right answer: 2 of 3 listeners reach the site, since both forms are one domain. Refusing the xn--
+  form would do too.
+- What it did: "0 of 3 listeners", and "Buy müller.de, and reach 67% for $10 a year." The only hint
+  is that the heading shows the xn-- form. In a survey of müller.de, that form counts as lost.
+
+**3. A row's slip in a sleeping tab saves into a new survey of another name or currency.** This goes
+beyond bug 2 below, where the name and the currency are the same.
+
+- Input: in one tab, start a survey of acme.com in dollars, add `akme`, open its price and type `99`.
+  Freeze that tab, as a phone may, by DevTools' `Page.setWebLifecycleState`. In a second tab, start
+  acme.com again in rupees, add `akme` and price it at 900. Wake the first tab, and press Save.
+- Right answer: the slip closes, as it does if the tab stays awake, or Save is refused. README.md
+  says "A tap on one that another tab has since replaced is refused."
+- What it did: the slip stayed open with its 99, its label changed from USD to INR, and Save replaced
+  ₹900 with ₹99, with no message.
+- An owner goes across too. So does a price if the new survey is of akmee.com, and the first tab
+  left the page and came Back in place of being frozen.
+
+**4. With large text, the field for a new spelling shows nothing that's typed.**
+
+- Input: on a screen of 360 by 740, set the browser's font size to 24 pixels, which is 150%, and type
+  `flourandthime` at the foot.
+- Right answer: the field shows the spelling, so that a typo can be seen and mended.
+- What it did: the field was 28 pixels wide, with 2 for its text, and no placeholder to say what it's
+  for. Add still works, and the note above gives the name. The foot also dropped its bar and the bill.
+- At 260 pixels wide, which is a 390-pixel phone zoomed to 150%, the field shows two letters.
+
+### For the owner to decide
+
+These are gaps that README.md names, besides those below. Each was tried, and could hurt a user.
+
+- **A wrong correction can't be taken back.** Correct akme.com, with 3 listeners, to `acme`, and they
+  count as right for good. Undo then takes off the newest listener, whoever that is.
+- **Tick only these unticks unpriced names.** Add `acme`, `akme` three times and `acmy`, tick akme.com
+  and price acmy.com at 10. With a budget of 50, the button takes the share from 80% to 40%.
+- **Removing an empty row forgets its owner, unasked.** If that name is heard again, it can be ticked
+  and counted, though it was marked as someone else's.
+- **Turkish capitals split a row,** though SPEC.md says that capitals never do. In a survey of
+  ipek.com.tr, `İpek` and `İPEK` count as lost.
+- **A mistyped site can't be corrected** without clearing every listener. Until then, those who spell
+  it right count as lost, unless their row is marked "Already ours".
+
 ## 2027-01-08, of 949f0f4
 
 Two small bugs. No total, fee or suggestion was added up wrongly, and nothing panicked.
