@@ -97,7 +97,7 @@ export class Phone {
 // Runs in the page. Finds a control by its whole label.
 function control(label) {
   return [...document.querySelectorAll("button, input, select")].find((it) =>
-    [it.ariaLabel, it.textContent, it.labels[0]?.firstChild.textContent].includes(label),
+    [it.ariaLabel, it.textContent, it.labels[0]?.textContent.trim()].includes(label),
   );
 }
 
