@@ -28,6 +28,16 @@ an emptied row away" makes no exception for one, but such a row stays for now. S
 leaves prices and ticks alone, and they would go with the row. So would an owner, and if the name
 were heard again, someone else's could be ticked and counted, or one of ours suggested.
 
+## Opening
+
+After a crash, the latest save comes back a moment after the page opens. So the page shows just its
+title until the browser's storage has answered, and your first tap goes to the survey as it was last
+saved. Storage that's blocked answers at once, and you can tally without saving.
+
+If there's no answer in 3 seconds, the form opens anyway, and the foot says that your work isn't
+saved. An answer then saves it, unless it brings a later save. In that case the later save is shown,
+with "Your work since the page opened wasn’t recorded, since a later save was found."
+
 ## Undo
 
 Undo takes off the newest stroke. If that was a misspelling's only stroke, its row goes in the same

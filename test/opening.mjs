@@ -97,3 +97,38 @@ for (const when of ["as the page opens", "once the page offers it"]) {
     assert.deepEqual(await shown(tab), saved);
   });
 }
+
+test("work is held while storage doesn't answer, and saved once it does", async (t) => {
+  const phone = new Phone(t);
+  const tab = await openHeld(phone);
+  await tab.startOnSample("acme.com");
+  await tab.enter("akme");
+  assert.deepEqual(await tab.rows(), ["acme.com 0", "akme.com 1"]);
+  assert.equal((await tab.texts(".unsaved")).length, 1);
+
+  await tab.run(() => letStorageAnswer());
+  await tab.until(() => !document.querySelector(".unsaved"));
+  await tab.click("Add a stroke to acme.com");
+  assert.deepEqual(await (await phone.open()).rows(), ["acme.com 1", "akme.com 1"]);
+});
+
+// Runs in the page.
+function block(stores) {
+  const refuse = () => {
+    throw new DOMException("Access is denied", "SecurityError");
+  };
+  for (const store of stores) Object.defineProperty(window, store, { get: refuse });
+}
+
+for (const stores of [["indexedDB"], ["indexedDB", "localStorage"]]) {
+  test(`the page tallies with ${stores.join(" and ")} blocked`, async (t) => {
+    const tab = await new Phone(t).newTab();
+    await tab.runBeforeEachLoad(block, stores);
+    await tab.load();
+    await tab.startOnSample("acme.com");
+    await tab.enter("akme");
+    await tab.click("Add a stroke to akme.com");
+    assert.deepEqual(await tab.rows(), ["acme.com 0", "akme.com 2"]);
+    assert.equal((await tab.texts(".unsaved")).length, stores.includes("localStorage") ? 1 : 0);
+  });
+}

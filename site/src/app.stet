@@ -21,25 +21,29 @@ claim before saved.start_over(_, _, agreed) {
 
 view Page() {
   <main class="paper" class.left-handed={saved.is_left_handed}>
-    <div class="parts">
-      <div><Masthead/><Rows/><PriceList/></div>
-      <div class="findings"><Verdict/><Planner/></div>
-    </div>
-    <footer class="foot">
-      <Notices class="problem notices" show={FootNotice}/>
-      <Notices status class="problem notices"/>
-      if saved.is_unsaved {
-        <p class="problem unsaved" role="alert">
-          "Your latest work isn’t saved on this device. Copy a summary before you leave."
-        </p>
-      }
-      <Totals/>
-      <Entry/>
-    </footer>
+    if saved.is_ready { <Form/> } else { <header><Title/></header> }
     <NewSurvey/>
     <dialog.ConfirmDialog/>
     <toasts.ToastList/>
   </main>
+}
+
+view Form() {
+  <div class="parts">
+    <div><Masthead/><Rows/><PriceList/></div>
+    <div class="findings"><Verdict/><Planner/></div>
+  </div>
+  <footer class="foot">
+    <Notices class="problem notices" show={FootNotice}/>
+    <Notices status class="problem notices"/>
+    if saved.is_unsaved {
+      <p class="problem unsaved" role="alert">
+        "Your latest work isn’t saved on this device. Copy a summary before you leave."
+      </p>
+    }
+    <Totals/>
+    <Entry/>
+  </footer>
 }
 
 // The budget is the only field whose entry gets a notice, which starts with its label.
@@ -52,12 +56,16 @@ view FootNotice(notice: Notice) {
   " " <notices.Buttons notice={notice}/>
 }
 
+view Title() {
+  <div class="title">
+    <h1>"Domain Spelling Tally"</h1>
+    <span class="caption">"Form DS-5"</span>
+  </div>
+}
+
 view Masthead() {
   <header>
-    <div class="title">
-      <h1>"Domain Spelling Tally"</h1>
-      <span class="caption">"Form DS-5"</span>
-    </div>
+    <Title/>
     <p class="caption">"Say it aloud. Ask them to spell it back."</p>
     <p class="site typed">{saved.form.site}</p>
     if saved.is_sample {

@@ -9,9 +9,11 @@ import ./sample
 import ./sheet { Sheet }
 import ./survey { Owner, Price, Survey, Undone }
 
+const key = "tally"
+
 // A walk round the office is hard to repeat, so it's kept where a killed browser won't lose it.
 live slot = storage.slot(
-  "tally",
+  key,
   Sheet { survey: sample.filled_in(), is_sample: true },
   area: :unsent,
   shows_notice: false,
@@ -20,12 +22,24 @@ live slot = storage.slot(
 
 live left_handed = storage.slot("left-handed", false)
 
+// After a crash, the slot has an older survey until storage has answered with the latest. So the
+// form waits for that. Storage may never answer, though, and then the form opens without saving.
+const storage_wait = 3s
+var has_storage_answered = false
+var is_storage_overdue = false
+pub live is_ready = @has_storage_answered or @is_storage_overdue
+
+// Work that's waiting for storage to answer, and the saved text that it began from.
+data Held { sheet: Sheet, began_from: Text? }
+var held: Held? = none
+live sheet = @held?.sheet else @slot.value
+
 pub live is_left_handed = @left_handed.value
-pub live is_unsaved = @slot.has_failed
-pub live is_sample = @slot.value.is_sample
-pub live heading = @slot.value.heading()
-pub live form = @slot.value.survey
-pub live currency = @slot.value.currency
+pub live is_unsaved = @slot.has_failed or @held is not none
+pub live is_sample = @sheet.is_sample
+pub live heading = @sheet.heading()
+pub live form = @sheet.survey
+pub live currency = @sheet.currency
 pub live split = Reach.of(@form)
 pub live bill = Bill.of(@form)
 
@@ -39,10 +53,45 @@ pub live work: Work = if @is_unreadable { :unreadable } else { :readable(@form) 
 // What Undo has just done, until the strokes change again.
 pub var undone: Undone? = none
 
+task wait_for_storage {
+  // There's no such file. A read just waits its turn behind the putting back of what a crash took,
+  // which test/crash.mjs checks. It ends even if storage is blocked.
+  _ = await Storage.get_file(key)
+  @has_storage_answered = true
+  @slot.read_again()
+
+  early = @held.take() else return
+  if early.began_from == Storage.get(:unsent, key) {
+    @slot.set(early.sheet)
+  } else {
+    @undone = none
+    toasts.show(
+      "Your work since the page opened wasn’t recorded, since a later save was found.",
+      kind: :error,
+    )
+  }
+}
+
+task stop_waiting_for_storage {
+  run while not @has_storage_answered
+
+  await sleep(storage_wait)
+  @is_storage_overdue = true
+}
+
 task guard_unsaved_work {
   run while @is_unsaved
 
   await router.ask_before_leaving("Your latest work isn’t saved. Leave anyway?")
+}
+
+fn change_sheet<R: Owned>(make_change: pure fn(edit Sheet) -> R) -> R {
+  if @has_storage_answered { return @slot.change(make_change) }
+
+  var early = @held else Held { sheet: @slot.value, began_from: Storage.get(:unsent, key) }
+  outcome = make_change(edit early.sheet)
+  if early.sheet != @sheet { @held = early }
+  outcome
 }
 
 // A tab that has been asleep may still show a survey that another tab has replaced. So every change
@@ -55,7 +104,7 @@ fn change<R: Owned>(make_change: pure fn(edit Survey) -> R) -> ignorable R? {
     return none
   }
 
-  outcome = @slot.change(it => {
+  outcome = change_sheet(it => {
     if it.heading() == shown { some(make_change(edit it.survey)) } else { none }
   })
 
@@ -114,7 +163,7 @@ pub fn start_over(site: Registrable, prices_in: Currency, agreed: Work?) -> Bool
   if @is_unreadable and not is_agreed { return false }
 
   agreed_survey = if is_agreed { some(copy @form) } else { none }
-  has_started = @slot.change(it => it.start_over(site, prices_in, agreed_survey))
+  has_started = change_sheet(it => it.start_over(site, prices_in, agreed_survey))
   if has_started { @undone = none }
   has_started
 }
