@@ -103,8 +103,8 @@ test "a tap in a tab that slept on the sample adds no listener to a real survey"
   expect person.rows(tab) == ["acme.com 1"]
 }
 
-const shown_survey =
-  `{"survey":{"site":"a.com","variants":{"b.com":{"price":5},"c.com":{}},"strokes":["b.com"]}}`
+const shown_answers = `"variants":{"b.com":{"price":5},"c.com":{}},"strokes":["b.com"]`
+const shown_survey = `{"survey":{"site":"a.com",` + shown_answers + `}}`
 
 // Two slips have a button called Save.
 const list_save = "Save, in the price list"
@@ -124,9 +124,9 @@ const changing_controls: List<Text> = [
   "Correct it",
 ]
 
-fn ready_to_press(control: Str) -> BrowserTab {
+fn ready_to_press(control: Str, shown: Str = shown_survey) -> BrowserTab {
   tab = open_tab("/")
-  tab.store(:unsent, "tally", shown_survey)
+  tab.store(:unsent, "tally", shown)
   match control {
     "Add" => tab.type("New spelling", "d")
     "Tick only these" => tab.type("Most to spend a year, in USD", "5")
@@ -162,6 +162,44 @@ test "no change that was meant for one survey is made to another" {
   press(tab, control)
   expect tab.stored(:unsent, "tally") == theirs
   expect tab.is_visible("That wasn’t recorded, since another tab has started a new survey.")
+}
+
+// Two surveys that differ only in being started at different times. The first may be from before
+// the page could tell such surveys apart.
+fn twin_surveys() -> (Text, Text) {
+  tab = open_tab("/")
+  person.start_survey(tab, "a.com")
+  first = each(person.filled_in_elsewhere(tab, shown_answers), shown_survey)
+  person.start_survey(tab, "a.com")
+  second = person.filled_in_elsewhere(tab, shown_answers)
+  tab.close()
+  (first, second)
+}
+
+test "every control changes only the survey that it was shown for, however like it the next is" {
+  set_time_limit(2m)
+  control = changing_controls[each(0..changing_controls.size)]
+  (first, second) = twin_surveys()
+  tab = ready_to_press(control, shown: first)
+  is_heard = each(false, true)
+  tab.store(:unsent, "tally", second, is_heard: is_heard)
+  if not is_heard {
+    press(tab, control)
+    expect tab.is_visible("That wasn’t recorded, since another tab has started a new survey.")
+  }
+
+  expect tab.count(role(:dialog)) == 0 and tab.stored(:unsent, "tally") == second
+}
+
+test "a yes clears only the survey that it was asked about, however like it the next is" {
+  (first, second) = twin_surveys()
+  tab = ready_to_press("Undo", shown: first)
+  person.start_survey(tab, "other")
+  tab.store(:unsent, "tally", second, is_heard: each(false, true))
+  tab.click("Clear it")
+  expect tab.stored(:unsent, "tally") == second
+  tab.click("Clear it")
+  expect person.rows(tab) == ["other.com 0"]
 }
 
 // As a later version of the page might save it.

@@ -21,6 +21,7 @@ pub fn Sheet.start_over(
     and (old @survey).variants.size == 0
     and (old @survey).list_prices.size == 0
   claim result == (was_blank or old @is_sample or agreed == old @survey)
+  claim if result { @heading() != old @heading() }
   claim if result {
     @survey.site == site
       and @survey.strokes.size == 0
