@@ -171,9 +171,12 @@ print were checked by hand alone.
 - There's one survey at a time. Starting another asks first, unless it replaces the sample or a
   blank form. The sample is cleared unasked even if you've changed it.
 - A reload drops the budget, and text that wasn't added or saved.
-- Tabs share the survey. A tap on one that another tab has since replaced is refused.
-- After an update, reload any tab that's still open. The page from before the price list drops the
-  list when it saves, and can't read a survey that has a name of ours.
+- Tabs share the survey, and each start makes a different one, whatever its name and currency. A
+  slip for a survey that another tab has replaced closes. If its tab hasn't yet heard, any change is
+  refused with "That wasn’t recorded, since another tab has started a new survey."
+- After an update, reload any tab that's still open. An older page doesn't tell two starts apart if
+  their name and currency match, and its first save looks like a new survey to this one. The page
+  from before the price list drops the list when it saves, and can't read a name of ours.
 - If a save fails, the foot says so until one works, and the browser asks before you leave.
 - The page looks nothing up. Prices and owners are what you enter.
 

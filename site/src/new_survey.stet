@@ -73,7 +73,7 @@ pub fn confirm_clearing(work: saved.Work) -> Bool {
   claim if result { dialog.confirm returned true }
 
   (which, listeners): (Text, Text) = match work {
-    :readable(survey) => ("of {survey.site}", wording.listeners(survey.strokes.size))
+    :readable(sheet) => ("of {sheet.survey.site}", wording.listeners(sheet.survey.strokes.size))
     :unreadable => ("that couldn’t be read", "its listeners")
   }
 

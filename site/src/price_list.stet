@@ -8,8 +8,7 @@ import ./survey { Price }
 pub view PriceList() {
   <section aria-labelledby="price-list">
     <h2 id="price-list" class="caption part-title">"Price list"</h2>
-    // Most surveys have a line for .com, so the key closes a slip that was meant for the last one.
-    <ul key={saved.heading}>
+    <ul>
       for ending in endings.listed(saved.form) {
         <Line ending={ending} price={saved.form.list_prices.get(ending)}/>
       }

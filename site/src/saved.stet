@@ -1,4 +1,5 @@
 // What's kept in the browser. Other files read it here, and change it only through these functions.
+import page
 import router
 import storage
 import widgets/toasts
@@ -47,8 +48,8 @@ pub live bill = Bill.of(@form)
 pub live is_unreadable = @slot.is_unreadable and not @is_unsaved
 
 // What starting over would clear.
-pub type Work = readable(Survey) | unreadable
-pub live work: Work = if @is_unreadable { :unreadable } else { :readable(@form) }
+pub type Work = readable(Sheet) | unreadable
+pub live work: Work = if @is_unreadable { :unreadable } else { :readable(@sheet) }
 
 // What Undo has just done, until the strokes change again.
 pub var undone: Undone? = none
@@ -162,8 +163,9 @@ pub fn start_over(site: Registrable, prices_in: Currency, agreed: Work?) -> Bool
   is_agreed = agreed == @work
   if @is_unreadable and not is_agreed { return false }
 
-  agreed_survey = if is_agreed { some(copy @form) } else { none }
-  has_started = change_sheet(it => it.start_over(site, prices_in, agreed_survey))
+  agreed_sheet = if is_agreed { some(copy @sheet) } else { none }
+  start_id = page.uuid()
+  has_started = change_sheet(it => it.start_over(site, prices_in, start_id, agreed_sheet))
   if has_started { @undone = none }
   has_started
 }

@@ -26,7 +26,7 @@ test "a stroke that can't be saved is reported" {
 test "a tap keeps a stroke that another tab has saved at the same moment" {
   tab = open_tab("/")
   person.start_survey(tab, "a.com")
-  theirs = `{"survey":{"site":"a.com","variants":{"b.com":{}},"strokes":["b.com"]}}`
+  theirs = person.filled_in_elsewhere(tab, `"variants":{"b.com":{}},"strokes":["b.com"]`)
   tab.store(:unsent, "tally", theirs, is_heard: false)
   tab.click("Add a stroke to a.com")
   expect person.rows(tab) == ["a.com 1", "b.com 1"]
@@ -54,9 +54,9 @@ test "no other change loses a stroke that another tab has saved at the same mome
 test "Undo takes the newest stroke, and keeps the price and tick, that another tab has just saved" {
   tab = open_tab("/")
   person.start_survey(tab, "a.com")
-  tab.click("Add a stroke to a.com")
   variants = `"variants":{"b.com":{"price":5,"mark":"ticked"}}`
-  theirs = `{"survey":{"site":"a.com",` + variants + `,"strokes":["a.com","b.com"]}}`
+  theirs = person.filled_in_elsewhere(tab, variants + `,"strokes":["a.com","b.com"]`)
+  tab.click("Add a stroke to a.com")
   tab.store(:unsent, "tally", theirs, is_heard: false)
   tab.click("Undo")
   expect person.rows(tab) == ["a.com 1", "b.com 0"]

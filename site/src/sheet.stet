@@ -4,23 +4,35 @@ import ./currency { Currency }
 import ./domain { Registrable }
 import ./survey { Survey }
 
-pub data Sheet { survey: Survey, currency: Currency = :usd, is_sample: Bool = false }
+pub data Sheet {
+  survey: Survey,
+  currency: Currency = :usd,
+  is_sample: Bool = false,
+  // Drawn at random for each start. The sample has none, and nor has what an older page saved.
+  start_id: Text? = none,
+}
+
 pub Sheet is Json
 
 // What tells one survey from the next. Only starting over changes it.
-pub fn Sheet.heading(self) -> (Text, Currency, Bool) { (@survey.site, @currency, @is_sample) }
+pub fn Sheet.heading(self) -> (Text?, Text, Currency, Bool) {
+  (@start_id, @survey.site, @currency, @is_sample)
+}
 
 // `agreed` is the survey that got a yes. Returns false if any other work would be lost.
 pub fn Sheet.start_over(
   edit self,
   site: Registrable,
   prices_in: Currency,
-  agreed: Survey?,
+  start_id: Text,
+  agreed: Sheet?,
 ) -> Bool {
+  require start_id != @start_id
+
   spec was_blank = (old @survey).strokes.size == 0
     and (old @survey).variants.size == 0
     and (old @survey).list_prices.size == 0
-  claim result == (was_blank or old @is_sample or agreed == old @survey)
+  claim result == (was_blank or old @is_sample or agreed == old self)
   claim if result { @heading() != old @heading() }
   claim if result {
     @survey.site == site
@@ -33,7 +45,7 @@ pub fn Sheet.start_over(
     identical(self, old self)
   }
 
-  if not @is_sample and not @survey.is_blank() and agreed != @survey { return false }
-  self = Sheet { survey: Survey(site), currency: prices_in }
+  if not @is_sample and not @survey.is_blank() and agreed != self { return false }
+  self = Sheet { survey: Survey(site), currency: prices_in, start_id }
   true
 }
