@@ -149,3 +149,18 @@ test "on a small phone, all of the note about a removed row shows, and Undo stay
     expect tab.bounding_box("Undo") == button
   }
 }
+
+test "Undo's note shows while the field holds text, until that's typed in or added" {
+  tab = survey_of_acme(["acme", "akme", "ww.akme.com"])
+  expect undo(tab) == "Took a stroke off akme.com, and removed its row"
+  expect rows(tab) == ["acme.com 1"] and tab.count(css("#entry-note.problem")) == 0
+  expect tab.value("New spelling") == "ww.akme.com"
+  tab.click("Add")
+  expect tab.texts(css("#entry-note.problem"))
+    == ["ww.akme.com can’t be registered by itself. It’s part of akme.com."]
+
+  tab.type("New spelling", "ackme")
+  expect undo(tab) == "Took a stroke off acme.com" and rows(tab) == ["acme.com 0"]
+  tab.type("New spelling", "ackmee")
+  expect tab.texts(css("#entry-note")) == ["Starts a row for ackmee.com"]
+}
