@@ -164,3 +164,32 @@ test "Undo's note shows while the field holds text, until that's typed in or add
   tab.type("New spelling", "ackmee")
   expect tab.texts(css("#entry-note")) == ["Starts a row for ackmee.com"]
 }
+
+type Step = type_known | type_new | type_unreadable | type_under_another | erase | add | tap | undo
+
+fn take_step(tab: BrowserTab, step: Step) {
+  match step {
+    :type_known => tab.type("New spelling", "acme")
+    :type_new => tab.type("New spelling", "ackme")
+    :type_unreadable => tab.type("New spelling", "a&b")
+    :type_under_another => tab.type("New spelling", "ww.akme.com")
+    :erase => tab.type("New spelling", "")
+    :add => tab.press_in("New spelling", "enter")
+    :tap => tab.click("Add a stroke to acme.com")
+    :undo => tab.click("Undo")
+  }
+}
+
+test "whatever was done at the foot before it, Undo says what it took, and leaves the field alone" {
+  set_time_limit(2m)
+  tab = survey_of_acme(["acme", "akme", "akme"])
+  for _ in 0..2 { take_step(tab, Step.all[each(0..Step.all.size)]) }
+  (before, text) = (rows(tab), tab.value("New spelling"))
+  note = undo(tab)
+
+  after = rows(tab)
+  changed = before.first_where(row => not after.has(row)) else panic("Undo took nothing")
+  removal = if after.size < before.size { ", and removed its row" } else { "" }
+  expect note == "Took a stroke off {changed.cut(' ').0}{removal}"
+  expect tab.count(css("#entry-note.problem")) == 0 and tab.value("New spelling") == text
+}
