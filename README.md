@@ -42,7 +42,8 @@ with "Your work since the page opened wasn’t recorded, since a later save was 
 
 Undo takes off the newest stroke. If that was a misspelling's only stroke, its row goes in the same
 tap, and the foot says "Took a stroke off ackme.com, and removed its row". It makes no difference
-how or when the row began.
+how or when the row began. Undo's note shows whatever the field holds. The text stays, and typing or
+pressing Add brings the usual notes back.
 
 - The site's row always stays.
 - A row stays if it has its own price, even 0, a tick or an owner. A list price doesn't keep it.

@@ -4,6 +4,7 @@ import ./domain
 import ./menu { MoreMenu }
 import ./name_field { NameField }
 import ./saved
+import ./survey { Undone }
 
 pub view Entry() {
   var typed = ""
@@ -11,9 +12,24 @@ pub view Entry() {
   // Half a name is often not a name yet, so a problem shows only after Add has been pressed.
   var problem: domain.Problem? = none
   live reading = saved.form.parse(@typed)
-  live tells_of_removal = @reading is :refused(_) and saved.undone?.is_row_removed == true
+
+  // Undo's note gives way to a name in the field only if that has been typed in or added since.
+  var is_undo_latest = false
+  live undone = if @is_undo_latest or @reading is :refused(_) { saved.undone } else { none }
+
+  fn undo() {
+    saved.undo()
+    @problem = none
+    @is_undo_latest = true
+  }
+
+  fn forget_last_press() {
+    @problem = none
+    @is_undo_latest = false
+  }
 
   fn add() {
+    forget_last_press()
     match copy @reading {
       :refused(found) => @problem = found
       :name(name) => {
@@ -30,9 +46,9 @@ pub view Entry() {
       class="note"
       role="status"
       class.problem={@problem is not none}
-      class.removal={@tells_of_removal}
+      class.removal={@undone?.is_row_removed == true}
     >
-      if @problem is some(found) { {found.message()} } else { {note(@reading)} }
+      if @problem is some(found) { {found.message()} } else { {note(@reading, @undone)} }
     </p>
     <div class="controls">
       <MoreMenu/>
@@ -42,26 +58,26 @@ pub view Entry() {
           aria-describedby="entry-note"
           placeholder="New spelling"
           text={edit @typed}
-          on.input={@problem = none}
+          on.input={forget_last_press()}
         />
         <button class="primary" disabled={@typed.is_blank()}>"Add"</button>
       </form>
-      <button class="undo" disabled={saved.form.strokes.is_empty()} on.click={saved.undo()}>
+      <button class="undo" disabled={saved.form.strokes.is_empty()} on.click={undo()}>
         <Icon name={icons.undo_2}/>"Undo"
       </button>
     </div>
   </div>
 }
 
-// Says where Add would put a stroke, or else what the last tap did.
-fn note(reading: domain.Reading) -> Text {
-  if reading is :name(name) {
-    return if saved.form.has_row(name) { "Counts under {name}" } else { "Starts a row for {name}" }
+// Says what Undo did, where Add would put a stroke, or else what the last tap did.
+fn note(reading: domain.Reading, undone: Undone?) -> Text {
+  if undone is some(stroke) {
+    took = "Took a stroke off {stroke.name}"
+    return if stroke.is_row_removed { "{took}, and removed its row" } else { took }
   }
 
-  if saved.undone is some(undone) {
-    took = "Took a stroke off {undone.name}"
-    return if undone.is_row_removed { "{took}, and removed its row" } else { took }
+  if reading is :name(name) {
+    return if saved.form.has_row(name) { "Counts under {name}" } else { "Starts a row for {name}" }
   }
 
   latest = saved.form.strokes.last() else return "Tap a row, or type a spelling that has none yet."
