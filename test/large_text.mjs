@@ -48,3 +48,37 @@ test("with ordinary text on an ordinary phone, the foot stays short", async (t) 
     assert.ok((await tab.run(() => document.querySelector(".foot").offsetHeight)) <= 205);
   }
 });
+
+// Runs in the page. Gives the labels of the controls that the foot covers once they have the focus.
+function coveredByFoot() {
+  const covered = [...document.querySelectorAll(".parts :is(button, input)")].filter((it) => {
+    scrollTo(0, 0);
+    it.scrollIntoView({ block: "nearest" });
+    const foot = document.querySelector(".foot").getBoundingClientRect();
+    return it.getBoundingClientRect().bottom > foot.top;
+  });
+  return covered.map((it) => it.ariaLabel ?? it.textContent);
+}
+
+// From as narrow, in letters, as the page is meant for. The rest are round where its layout changes.
+const widthsInEms = [15, 16.25, 18, 20, 22, 22.5, 24, 30, 56];
+
+for (const fontSize of [16, 20, 24, 32]) {
+  test(`with text of ${fontSize}, every field shows a name, at any width`, async (t) => {
+    const phone = new Phone(t);
+    for (const width of widthsInEms.map((ems) => ems * fontSize)) {
+      const tab = await openAt(phone, width, fontSize);
+      await expectUsableFoot(tab, width);
+      await switchHands(tab);
+      await expectUsableFoot(tab, width);
+      assert.deepEqual(await tab.run(coveredByFoot), []);
+
+      await tab.click("Price and owner of flourandtime.com");
+      await tab.click("I mistyped this row");
+      await expectAllLettersShow(tab, "What they really spelled");
+      for (const label of ["Cancel", "Start your own"]) await tab.click(label);
+      await expectAllLettersShow(tab, "Your domain, spelled correctly");
+      await tab.send("Page.close");
+    }
+  });
+}
