@@ -171,6 +171,8 @@ print were checked by hand alone.
   is accepted in English, and refused in German, where you'd type `1200` or `1200,00`.
 - There's one survey at a time. Starting another asks first, unless it replaces the sample or a
   blank form. The sample is cleared unasked even if you've changed it.
+- On a screen under 360 pixels wide, or one that's as tight for its larger text, the field for a new
+  spelling goes above its buttons. At the tightest, a slip scrolls sideways to show its last owner.
 - A reload drops the budget, and text that wasn't added or saved.
 - Tabs share the survey, and each start makes a different one, whatever its name and currency. A
   slip for a survey that another tab has replaced closes. If its tab hasn't yet heard, any change is

@@ -15,8 +15,8 @@ async function switchHands(tab) {
   for (const label of ["More", "Left-handed"]) await tab.click(label);
 }
 
-async function expectAllLettersShow(tab, label) {
-  await tab.type(label, "flourandthime");
+async function expectAllLettersShow(tab, label, text = "flourandthime") {
+  await tab.type(label, text);
   const hidden = await tab.run((it) => control(it).scrollWidth - control(it).clientWidth, label);
   assert.equal(hidden, 0, `"${label}" hides ${hidden} pixels of its text`);
 }
@@ -49,22 +49,23 @@ test("with ordinary text on an ordinary phone, the foot stays short", async (t) 
   }
 });
 
-// Runs in the page. Gives the labels of the controls that the foot covers once they have the focus.
+// Runs in the page. Gives the controls that are left behind the foot, with room to spare above them.
 function coveredByFoot() {
   const covered = [...document.querySelectorAll(".parts :is(button, input)")].filter((it) => {
     scrollTo(0, 0);
     it.scrollIntoView({ block: "nearest" });
     const foot = document.querySelector(".foot").getBoundingClientRect();
-    return it.getBoundingClientRect().bottom > foot.top;
+    const { top, bottom } = it.getBoundingClientRect();
+    return bottom > foot.top && top >= 1;
   });
   return covered.map((it) => it.ariaLabel ?? it.textContent);
 }
 
-// From as narrow, in letters, as the page is meant for. The rest are round where its layout changes.
+// The first is 360 pixels with text of 24, and the layout changes at 22.4 and at 56.
 const widthsInEms = [15, 16.25, 18, 20, 22, 22.5, 24, 30, 56];
 
 for (const fontSize of [16, 20, 24, 32]) {
-  test(`with text of ${fontSize}, every field shows a name, at any width`, async (t) => {
+  test(`with text of ${fontSize}, every field shows what's typed, at any width`, async (t) => {
     const phone = new Phone(t);
     for (const width of widthsInEms.map((ems) => ems * fontSize)) {
       const tab = await openAt(phone, width, fontSize);
@@ -73,7 +74,9 @@ for (const fontSize of [16, 20, 24, 32]) {
       await expectUsableFoot(tab, width);
       assert.deepEqual(await tab.run(coveredByFoot), []);
 
+      await expectAllLettersShow(tab, "Most to spend a year, in USD", "1200.50");
       await tab.click("Price and owner of flourandtime.com");
+      await expectAllLettersShow(tab, "Price a year, in USD", "1200.50");
       await tab.click("I mistyped this row");
       await expectAllLettersShow(tab, "What they really spelled");
       for (const label of ["Cancel", "Start your own"]) await tab.click(label);

@@ -13,6 +13,11 @@
 /* Whatever is focused or scrolled to stays clear of the foot. */
 .parts :global(*) { scroll-margin-bottom: 16rem }
 
+/* The foot is taller here, with its field above its buttons. */
+@media (max-width: 22.4rem) {
+  .parts :global(*) { scroll-margin-bottom: 21rem }
+}
+
 header { padding: 0.75rem var(--margin) }
 p { margin: 0 }
 

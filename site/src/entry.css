@@ -40,8 +40,16 @@ form :global(input) {
   flex: 1;
   min-width: 0;
   min-height: 3rem;
-  padding-inline: 0.5rem;
+  padding-inline: 0.25rem;
   font-size: 1rem;
+}
+
+/* On a narrow screen, or with large text, the buttons leave the field no room, so it goes above. */
+@media (max-width: 22.4rem) {
+  .controls { flex-wrap: wrap }
+  form { display: contents }
+  form :global(input) { flex-basis: 100%; order: -1 }
+  .controls form button { flex: 1 }
 }
 
 @media print {
