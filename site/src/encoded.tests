@@ -1,0 +1,67 @@
+// Names in their xn-- form, which is how a browser's address may give one such as müller.de.
+import test_tabs { BrowserTab, open_tab }
+import ./person { enter, rows, start_survey }
+
+const refusal = "Type this name in its own letters, such as müller.de, and not in its xn-- form."
+
+fn expect_refused(tab: BrowserTab, field: Str, typed: Str) {
+  expect tab.is_visible(refusal) and tab.value(field) == typed
+}
+
+test "a site in its xn-- form is refused, and nothing is cleared" with test_tabs {
+  tab = person.survey_of_acme(each([], ["akme"]))
+  before = tab.stored(:unsent, "tally")
+  start_survey(tab, "https://XN--mller-kva.de/")
+  expect_refused(tab, "Your domain, spelled correctly", "https://XN--mller-kva.de/")
+  expect tab.stored(:unsent, "tally") == before
+}
+
+test "so is a spelling or a correction, and Part C never offers the site" with test_tabs {
+  tab = open_tab("/")
+  start_survey(tab, "müller.de")
+  for typed in ["müller", "müller", "mueller"] { enter(tab, typed) }
+  for typed in ["xn--mller-kva", "acme.xn--p1ai"] {
+    enter(tab, typed)
+    expect_refused(tab, "New spelling", typed)
+    tab.type("New spelling", "")
+    person.retype(tab, "mueller.de", typed)
+    tab.press("enter")
+    expect_refused(tab, "What they really spelled", typed)
+    tab.click("Cancel")
+  }
+
+  person.set_list_price(tab, ".de", "10")
+  tab.type("Most to spend a year, in USD", "10")
+  expect person.totals(tab)[0] == "2 of 3 listeners"
+  expect tab.is_visible("Buy mueller.de, and reach 100% for $10 a year.")
+  for typed in ["xn-mueller", "axn--b"] { enter(tab, typed) }
+  expect rows(tab) == ["müller.de 2", "mueller.de 1", "xn-mueller.de 1", "axn--b.de 1"]
+}
+
+// As the page wrote it when it accepted that form.
+const encoded_survey = `{"survey":{"site":"xn--mller-kva.de","variants":{`
+  + `"müller.de":{"price":10.00,"mark":"ticked"},"xn--mler-0ra.de":{"mark":"open"}},`
+  + `"strokes":["xn--mller-kva.de","müller.de","müller.de","xn--mler-0ra.de"],"list_prices":{}},`
+  + `"currency":"usd","is_sample":false}`
+
+fn open_encoded_survey() -> BrowserTab {
+  tab = open_tab("/")
+  tab.store(:unsent, "tally", encoded_survey)
+  tab.reload()
+  tab
+}
+
+test "an older survey keeps its xn-- rows, in every tab, but gets no more" with test_tabs {
+  tab = open_encoded_survey()
+  expect rows(tab) == ["xn--mller-kva.de 1", "müller.de 2", "xn--mler-0ra.de 1"]
+  expect person.fees(tab) == ["$10", "Price?"] and tab.is_checked("Buy müller.de")
+  expect person.totals(tab)[0] == "3 of 4 listeners"
+  for typed in ["xn--mler-0ra.de", "mueller", "xn--mllr-0ra.de"] { enter(tab, typed) }
+  expect_refused(tab, "New spelling", "xn--mllr-0ra.de")
+
+  other = open_tab("/")
+  tab.click("Add a stroke to müller.de")
+  other.click("Add a stroke to xn--mller-kva.de")
+  expect rows(tab) == ["xn--mller-kva.de 2", "müller.de 3", "xn--mler-0ra.de 2", "mueller.de 1"]
+  expect rows(other) == rows(tab)
+}
