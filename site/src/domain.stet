@@ -29,6 +29,11 @@ pub fn is_registrable(name: Str) -> Bool {
   }
 }
 
+// Whether any part is in the xn-- form, which is a second way to write a name such as müller.de.
+pub fn is_encoded(name: Str) -> Bool {
+  name.split('.').list().any(part => part.starts_with("xn--"))
+}
+
 // The name that has to be registered to own this one, which may be the name itself.
 pub fn parent(name: Str) -> Text {
   last_three = last_parts(name, 3)

@@ -1,6 +1,6 @@
 // The filled-in form: what each listener spelled, and what's known about each misspelling.
 import json { Json }
-import ./domain { Domain, Registrable, is_domain, is_registrable }
+import ./domain { Domain, Registrable, is_domain, is_encoded, is_registrable }
 
 pub type Money = Decimal(2)
 pub type Price = Money where 0 <= it <= 1_000_000
@@ -37,21 +37,34 @@ pub type Survey {
     @site == old @site
       and every name, _ in @variants { (old @variants).has(name) or is_registrable(name) }
   }
+  // Nor does one add a name in its xn-- form, which could be the site or another row over again.
+  claim every method {
+    every name, _ in @variants {
+      (old @variants).has(name) or not adds_encoded_part(name, @site)
+    }
+  }
   claim every method except [set_list_price] { identical(@list_prices, old @list_prices) }
 
 pub Survey is Json
 
 pub fn Survey.new(site: Registrable) -> Survey {
-  claim is_registrable(result.site)
+  claim is_registrable(result.site) and not is_encoded(result.site)
 
   Survey { site, variants: Map(), strokes: [] }
 }
 
 // A spelling that's typed with no ending has the site's, or its parent's if it's under another.
+fn usual_ending(site: Str) -> Text { domain.ending(domain.parent(site)) }
+
+// An older site's ending may be in the xn-- form, and a spelling with no ending still gets it.
+fn adds_encoded_part(name: Str, site: Str) -> Bool {
+  is_encoded(name.trim_suffix(".{usual_ending(site)}"))
+}
+
 pub fn Survey.parse(self, typed: Str) -> domain.Reading {
   claim if result is :name(name) { @has_row(name) or is_registrable(name) }
 
-  match domain.parse(typed, domain.ending(domain.parent(@site))) {
+  match domain.parse(typed, usual_ending(@site)) {
     :name(name) if not @can_count(name) => :refused(:under_another(name))
     reading => reading
   }
@@ -295,7 +308,7 @@ pub proof fn plain_spellings_never_share_a_row(survey: Survey, one: Str, other: 
   require domain.is_plain(one) and domain.is_plain(other)
   claim if survey.parse(one) is :name(row) and survey.parse(other) == :name(row) { one == other }
 
-  spec ending = domain.ending(domain.parent(survey.site))
+  spec ending = usual_ending(survey.site)
   domain.a_plain_spelling_reads_as_itself(one, ending)
   domain.a_plain_spelling_reads_as_itself(other, ending)
 }
