@@ -67,10 +67,16 @@ dots:
 The page has no list of the world's endings, so the rule has limits: ww.abc.io gets through, and
 acme.school.nz doesn't.
 
-An older survey may have names that the rule refuses. It opens as it was saved. Such a row works like
+A name is also refused if it's typed with a part that begins with `xn--`, in any capitals, unless it
+names a row of this survey. That's another way to write a name such as müller.de, and the page
+doesn't convert between the two. It says "Type this name in its own letters, such as müller.de, and
+not in its xn-- form.", ahead of any other refusal. Nothing is recorded, and the text stays.
+
+An older survey may have names that these rules refuse. It opens as it was saved. Such a row works like
 any other, so it can be ticked and counted, and typing its whole name finds it. Once it's corrected
-or removed, even by Undo, it can't come back. If the site is such a name, a spelling with no ending
-gets the ending of the site's parent.
+or removed, even by Undo, it can't come back. If the site is under another name, a spelling with no
+ending gets the ending of the site's parent. It gets that even in the xn-- form, so `akme` is accepted
+in an older survey of acme.xn--p1ai.
 
 ## Fees and the price list
 

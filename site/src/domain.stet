@@ -17,8 +17,8 @@ pub fn is_domain(name: Str) -> Bool {
     and find_problem(name) is none
 }
 
-// A name that a registrar sells by itself. An older survey may have names that aren't.
-pub type Registrable = Domain where is_registrable(it)
+// A name that a registrar sells by itself, in its own letters. An older survey may have others.
+pub type Registrable = Domain where is_registrable(it) and not is_encoded(it)
 
 // This goes by the name's shape, so that it needs no list of the world's endings.
 pub fn is_registrable(name: Str) -> Bool {
@@ -54,6 +54,7 @@ pub type Problem =
   | too_long
   | other
   | under_another(Text)
+  | encoded
 
 pub fn Problem.message(self) -> Text {
   match self {
@@ -64,14 +65,20 @@ pub fn Problem.message(self) -> Text {
     :too_long => "That’s too long for a domain name."
     :other => "That can’t be read as a domain name."
     :under_another(name) => "{name} can’t be registered by itself. It’s part of {parent(name)}."
+    :encoded => "Type this name in its own letters, such as müller.de, and not in its xn-- form."
   }
+}
+
+// What's wrong with a domain that isn't Registrable.
+pub fn objection(name: Str) -> Problem {
+  if is_encoded(name) { :encoded } else { :under_another(name) }
 }
 
 pub type Reading = name(Domain) | refused(Problem)
 
 // A name that's typed with no ending gets `usual_ending`, such as "com".
 pub fn parse(typed: Str, usual_ending: Str) -> Reading {
-  bare = tidy(without_lead(typed.lower_ascii()))
+  bare = bare_name(typed)
   if bare is "" | "www" { return :refused(:blank) }
 
   name = if bare.has('.') { bare } else { "{bare}.{usual_ending}" }
@@ -79,12 +86,16 @@ pub fn parse(typed: Str, usual_ending: Str) -> Reading {
   if Domain.of(name) is some(domain) { :name(domain) } else { :refused(:other) }
 }
 
+// The name as it was typed, once it's tidied. It may have no ending.
+pub fn bare_name(typed: Str) -> Text { tidy(without_lead(typed.lower_ascii())) }
+
 // Reads the name for a new survey.
 pub fn parse_site(typed: Str) -> Reading {
-  claim if result is :name(name) { is_registrable(name) }
+  claim if result is :name(name) { is_registrable(name) and not is_encoded(name) }
 
+  if is_encoded(bare_name(typed)) { return :refused(:encoded) }
   match parse(typed, "com") {
-    :name(name) if not is_registrable(name) => :refused(:under_another(name))
+    :name(name) if Registrable.of(name) is none => :refused(objection(name))
     reading => reading
   }
 }

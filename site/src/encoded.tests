@@ -1,6 +1,9 @@
 // Names in their xn-- form, which is how a browser's address may give one such as müller.de.
+import json
 import test_tabs { BrowserTab, open_tab }
+import ./domain
 import ./person { enter, rows, start_survey }
+import ./survey { Survey }
 
 const refusal = "Type this name in its own letters, such as müller.de, and not in its xn-- form."
 
@@ -64,4 +67,43 @@ test "an older survey keeps its xn-- rows, in every tab, but gets no more" with 
   other.click("Add a stroke to xn--mller-kva.de")
   expect rows(tab) == ["xn--mller-kva.de 2", "müller.de 3", "xn--mler-0ra.de 2", "mueller.de 1"]
   expect rows(other) == rows(tab)
+}
+
+test "no control brings back an xn-- row that another tab has just removed" with test_tabs {
+  tab = open_encoded_survey()
+  control = each("Add a stroke to xn--mler-0ra.de", "Add", "Correct it")
+  tab.type("New spelling", "xn--mler-0ra")
+  if control == "Correct it" { person.retype(tab, "müller.de", "xn--mler-0ra") }
+  theirs = encoded_survey
+    .replace(`,"xn--mler-0ra.de":{"mark":"open"}`, "")
+    .replace(`,"xn--mler-0ra.de"`, "")
+  tab.store(:unsent, "tally", theirs, is_heard: false)
+  tab.click(control)
+  expect tab.is_visible(refusal) and tab.stored(:unsent, "tally") == theirs
+}
+
+fn survey_of(site: Str) -> Survey {
+  json.try_decode<Survey>(`{"site":"SITE","variants":{},"strokes":[]}`.replace("SITE", site))
+    else panic("it doesn't open")
+}
+
+test "any part that begins with xn-- is refused, however it's typed" {
+  lead = each("", "www.", "https://", "acme.", "shop.acme.")
+  typed =
+    lead + each("xn--", "XN--", "xN --", "ｘｎ－－") + each("", "p1ai", "a.de", "a.co.uk/b", "a&b")
+  expect domain.parse_site(typed) == :refused(:encoded)
+  for site in ["acme.com", "xn--mller-kva.de", "akme.xn--p1ai"] {
+    expect survey_of(site).parse(typed) == :refused(:encoded)
+  }
+}
+
+test "xn-- anywhere else is left alone" {
+  typed = each("xn-a.de", "axn--b.de", "a-xn--b.de", "xn.de", "acme.de/xn--a", "acme.de/a.xn--b")
+  expect domain.parse_site(typed) is :name(_) and survey_of("acme.com").parse(typed) is :name(_)
+}
+
+test "a spelling with no ending still gets an older site's, even in the xn-- form" {
+  var survey = survey_of("acme.xn--p1ai")
+  :name(name) = survey.parse("akme") else panic("it was refused")
+  expect name == "akme.xn--p1ai" and survey.add_stroke(name)
 }

@@ -4,7 +4,7 @@ import router
 import storage
 import widgets/toasts
 import ./currency { Currency }
-import ./domain { Domain, Problem, Registrable }
+import ./domain { Domain, Registrable }
 import ./reach { Bill, Reach }
 import ./sample
 import ./sheet { Sheet }
@@ -116,10 +116,10 @@ fn change<R: Owned>(make_change: pure fn(edit Survey) -> R) -> ignorable R? {
   outcome
 }
 
-// Returns false if the name can't be registered, and another tab has removed the row that it had.
+// Returns false if the name can't start a row, and another tab has removed the one that it had.
 pub fn add_stroke(name: Domain) -> ignorable Bool {
   if change(survey => survey.add_stroke(name)) == false {
-    toasts.show(Problem.under_another(name).message(), kind: :error)
+    toasts.show(domain.objection(name).message(), kind: :error)
     return false
   }
 

@@ -58,19 +58,25 @@ fn usual_ending(site: Str) -> Text { domain.ending(domain.parent(site)) }
 
 // An older site's ending may be in the xn-- form, and a spelling with no ending still gets it.
 fn adds_encoded_part(name: Str, site: Str) -> Bool {
-  is_encoded(name.trim_suffix(".{usual_ending(site)}"))
+  is_encoded(name) and is_encoded(name.trim_suffix(".{usual_ending(site)}"))
 }
 
 pub fn Survey.parse(self, typed: Str) -> domain.Reading {
-  claim if result is :name(name) { @has_row(name) or is_registrable(name) }
+  claim if result is :name(name) { @has_row(name) or can_start_row(name, @site) }
 
   match domain.parse(typed, usual_ending(@site)) {
-    :name(name) if not @can_count(name) => :refused(:under_another(name))
+    :name(name) if @has_row(name) => :name(name)
+    _ if is_encoded(domain.bare_name(typed)) => :refused(:encoded)
+    :name(name) if not can_start_row(name, @site) => :refused(domain.objection(name))
     reading => reading
   }
 }
 
-fn Survey.can_count(self, name: Str) -> Bool { @has_row(name) or is_registrable(name) }
+fn can_start_row(name: Str, site: Str) -> Bool {
+  is_registrable(name) and not adds_encoded_part(name, site)
+}
+
+fn Survey.can_count(self, name: Str) -> Bool { @has_row(name) or can_start_row(name, @site) }
 
 pub fn Survey.has_row(self, name: Str) -> Bool {
   claim result == ([@site] + @variants.keys()).has(name)
@@ -110,9 +116,9 @@ pub fn Survey.fee(self, name: Str) -> Price? {
 }
 
 // Counts one more listener, and starts a row if the spelling is new. Returns false if it's new and
-// can't be registered.
+// can't have one.
 pub fn Survey.add_stroke(edit self, name: Domain) -> ignorable Bool {
-  claim result == (old @has_row(name) or is_registrable(name))
+  claim result == (old @has_row(name) or can_start_row(name, @site))
   claim if not result { identical(self, old self) }
   claim if result { @site == old @site and @strokes == old @strokes + [name] }
   claim if result { @variants.keys() == names_with(old self, name) }
@@ -237,7 +243,7 @@ pub fn Survey.set_owner(edit self, name: Str, owner: Owner) {
 pub fn Survey.respell(edit self, mistyped: Str, meant: Domain) {
   spec moves = (old @variants).has(mistyped)
     and mistyped != meant
-    and (old @has_row(meant) or is_registrable(meant))
+    and (old @has_row(meant) or can_start_row(meant, old @site))
   claim @site == old @site
   claim if moves {
     @strokes == (old @strokes).map(stroke => if stroke == mistyped { meant } else { stroke })
@@ -297,7 +303,11 @@ pub proof fn no_two_rows_differ_only_in_capitals_or_www(survey: Survey, one: Str
 
 pub proof fn a_row_is_found_with_capitals_or_www(survey: Survey, row: Domain, typed: Str) {
   require typed.lower_ascii() == row or typed.lower_ascii() == "www.{row}"
-  claim if survey.has_row(row) or is_registrable(row) {
+  claim if survey.has_row(row) {
+    survey.parse(typed) == :name(row)
+  } else if is_encoded(row) {
+    survey.parse(typed) == :refused(:encoded)
+  } else if is_registrable(row) {
     survey.parse(typed) == :name(row)
   } else {
     survey.parse(typed) == :refused(:under_another(row))
@@ -315,7 +325,7 @@ pub proof fn plain_spellings_never_share_a_row(survey: Survey, one: Str, other: 
 
 // This is here for its claim. The rows, the price list and the totals all come from the survey.
 pub fn added_and_undone(survey: Survey, name: Domain) -> Survey {
-  require not survey.has_row(name) and is_registrable(name)
+  require not survey.has_row(name) and can_start_row(name, survey.site)
   claim result == survey and result.variants.keys() == survey.variants.keys()
 
   var changed = survey

@@ -94,6 +94,7 @@ fn expect_read_exactly(survey: Survey, typed: Str, ending: Str) {
     and typed != "www"
     and not typed.starts_with("-")
     and not typed.ends_with("-")
+    and not typed.starts_with("xn--")
   match survey.parse(typed) {
     :name(name) => expect is_name and name == "{typed}.{ending}" and domain.is_plain(typed)
     :refused(_) => expect not is_name
