@@ -17,16 +17,9 @@ It's written in Stet, whose pages are experimental. It has been tried only in Ch
 of phones, and not on a real phone.
 
     stet run --watch    # serves it, with Node 22.15 or later
-    stet test           # runs the tests, some of them in Chromium
+    stet test           # runs the tests, some of them in Chromium. --scripts adds those in test/
     stet prove          # proves the claims
     stet release        # writes the site to site/dist
-
-## An open question
-
-Should Undo also remove a row that has its own price, a tick or an owner? The ticket "Let Undo take
-an emptied row away" makes no exception for one, but such a row stays for now. SPEC.md says that Undo
-leaves prices and ticks alone, and they would go with the row. So would an owner, and if the name
-were heard again, someone else's could be ticked and counted, or one of ours suggested.
 
 ## Opening
 
@@ -47,7 +40,9 @@ pressing Add brings the usual notes back.
 
 - The site's row always stays.
 - A row stays if it has its own price, even 0, a tick or an owner. A list price doesn't keep it.
-- No other row is touched, even an empty one. Tap an empty row's price to remove it.
+  A tick that's kept is still billed.
+- No other row is touched, even an empty one. Tap an empty row's price to remove it, which
+  forgets its price, tick and owner without asking.
 - A removed spelling that's heard again starts a new row, which goes last.
 - Adding a spelling that has no row, and then pressing Undo, leaves the survey just as it was. One
   that was refused or only typed has no stroke, so Undo then takes off the listener before it.
@@ -65,18 +60,18 @@ dots:
   accepted, and else the last two. Nothing is recorded, and the text stays to be edited.
 
 The page has no list of the world's endings, so the rule has limits: ww.abc.io gets through, and
-acme.school.nz doesn't.
+acme.school.nz doesn't. A listener whose spelling is refused isn't counted at all.
 
 A name is also refused if it's typed with a part that begins with `xn--`, in any capitals, unless it
 names a row of this survey. That's another way to write a name such as müller.de, and the page
 doesn't convert between the two. It says "Type this name in its own letters, such as müller.de, and
 not in its xn-- form.", ahead of any other refusal. Nothing is recorded, and the text stays.
 
-An older survey may have names that these rules refuse. It opens as it was saved. Such a row works like
-any other, so it can be ticked and counted, and typing its whole name finds it. Once it's corrected
-or removed, even by Undo, it can't come back. If the site is under another name, a spelling with no
-ending gets the ending of the site's parent. It gets that even in the xn-- form, so `akme` is accepted
-in an older survey of acme.xn--p1ai.
+An older survey may have names that these rules refuse. It opens as it was saved. Such a row works
+like any other, so it can be ticked and counted, and typing its whole name finds it. Once it's
+corrected or removed, even by Undo, it can't come back. If the site is under another name, a
+spelling with no ending gets the ending of the site's parent. An ending in the xn-- form is passed
+on too, so `akme` is accepted in an older survey of acme.xn--p1ai.
 
 ## Fees and the price list
 
@@ -115,7 +110,8 @@ abc.io is someone else's.
 | Every listener counts in exactly one row. | Each stroke belongs to one row, and the rows' counts add up to the number of listeners. Correcting or removing a row loses nobody. | |
 | Spellings that differ only in capitals or a leading www share a row. | Capitals from A to Z, and a leading `www.`, never change how a spelling is read. No two rows differ only in those, and a row's name finds that row, with or without them. | Other capitals, such as É. A www before a space. Which new names are well formed. |
 | Different names get different rows. | An accepted spelling made only of a to z, digits and hyphens reads as exactly those characters, a dot and the usual ending, and no two such spellings share a row. Both assume that Stet's unicode library leaves those characters alone. | That assumption. That the usual ending is the site's. Spellings with any other character. |
-| A name that can't be registered never gets a new row, and never becomes the site. | Every new row, and a new survey's site, passes the page's check of a name's shape. Only starting over changes the site. A name that passes or already has a row gets its stroke, and any other changes nothing. | That this check is the rule in "Which names are accepted". What a refusal says. |
+| A name that can't be registered never gets a new row, and never becomes the site. | Every new row, and a new survey's site, passes the page's check of a name's shape. Only starting over changes the site. A name gets its stroke if it has a row, or passes both this check and the next rule's. Any other changes nothing. | That this check is the rule in "Which names are accepted". What a refusal says. |
+| A name in its xn-- form never gets a new row, and never becomes the site. | No new site has a part that begins with `xn--`. Nor does a new row, apart from the ending that an older site passes on. Typing such a whole name, with any capitals from A to Z, is refused unless it has a row. | Finding those parts, and that ending. Other ways to type the name, as in a pasted address. The message. |
 | An older survey opens, with every listener, price and mark. | | All of it. |
 | Someone else's name never counts as reaching the site. | The number reached is exactly those who spelled the site, a name of ours or a ticked name. Someone else's name can't be ticked, and loses any tick that it had. | |
 | A name of ours always counts, once, and is never billed or suggested. | Its listeners are counted as reached, and not as right or caught. It loses any tick and can't get another, so it's never in the bill. It's in neither Part B nor any budget's suggestion. The share before the arrow is the one with nothing ticked. A change of owner keeps the row's own price. | Its stamp, its part of the bar and legend, and the summary. |
@@ -123,7 +119,7 @@ abc.io is someone else's.
 | Changing a list price changes nothing else. | It sets or clears that ending's price, and leaves every other ending, own price, stroke, tick and owner alone. The only other way to change a list price is to start over. | |
 | The price list has the right lines. | It has the site's ending first, and each ending that has a row or a list price, once, and no other. | That the rest are in alphabetical order. |
 | Undo removes the last stroke, and leaves prices and ticks alone. | It removes that stroke, and no other. No own price, list price, tick or owner is changed or lost. | |
-| Undo takes an emptied row away. | It removes a row just when it takes a misspelling's only stroke, and that row has no own price, tick or owner. Every other row stays as it was, in its order. | The note at the foot. |
+| Undo takes an emptied row away. | It removes a row just when it takes a misspelling's only stroke, and that row has no own price, tick or owner. Every other row stays as it was, in its order. | The note at the foot, whatever the field holds. |
 | Undo takes a new spelling back completely. | Adding an accepted spelling that has no row, and then undoing it, gives the same survey, with its rows in the same order. | That the page then shows the same rows, price list and totals. |
 | Rows stay in their order. | No change reorders them. Only a new spelling or a correction starts one, which goes last, with no own price, tick or owner. Only a corrected or an empty row is ever removed. | |
 | The bill is what the ticked names cost. | It's the sum of their fees, with a count of those that have none. | Its wording. |
@@ -132,6 +128,8 @@ abc.io is someone else's.
 | A budget's suggestion is the best that it can buy. | It's within the budget, and has only Part B's priced names, each at most once. No other choice of those within the budget catches more, or as many for less. | When it says "That's what's ticked". The number that it gives as not considered. |
 | Parts B and C agree with the foot. | Ticking just the suggestion, or just Part B's names down to any line, gives the foot the same share and fee. Where Part B has "?", the bill has an unpriced name. No choice of ticks reaches more listeners than "the most you can reach", and ticking everything reaches that many. | Turning that most into a percentage. |
 | Your own survey is cleared only after a yes. | Two halves are proved. No control passes a survey on for clearing without a yes about it. And starting over clears only that very survey, a form with no strokes, misspellings or list prices, or the sample, even with your strokes on it. | The step that joins the halves, which reads the newest save from any tab. The question's wording. |
+| A tap or a slip changes only the survey that it was shown for. | Starting over always changes what the page tells surveys apart by. That the new id differs from the last is checked on every call. | That every control compares it, and that slips close. |
+| However soon you tap, no saved listener is lost, and no tap vanishes without a message. | | All of it. |
 
 **Checked as it runs.** The page tidies each typed name, by dropping capitals, a leading www and the
 like. That the result is tidy is checked on every call, and again before it gets a stroke or a row.
@@ -154,6 +152,11 @@ by Tab, print a long Part B, add up 1,000 listeners, or enter good and bad amoun
 German. The print layout, the dark colors, Part B's small gauges, and that Print asks the browser to
 print were checked by hand alone.
 
+**The scripts in test/** drive the built site in Chromium. They kill the browser and tap as the page
+opens, hold back or block its storage, freeze a tab, and type in every field with larger text. The
+wait at opening relies on Stet answering a read only after it has put back what a crash took. Its
+guides don't promise that, so run these after any change of toolchain.
+
 ## Other things that you'll notice
 
 - A spelling with no ending gets the site's, and a site with none gets .com. Spaces, `https://`, a
@@ -168,7 +171,8 @@ print were checked by hand alone.
 - Rows stay in the order that they were first heard, so that your thumb can learn them.
 - Undo takes back only strokes. Correcting or removing a row, and Tick only these, can't be taken back.
 - Correcting a row moves its strokes, but not its price or marks, which were about another name.
-- A name with no fee isn't treated as free. The bill mentions it, and a budget leaves it out.
+- A name with no fee isn't treated as free. The bill mentions it, and a budget leaves it out. So
+  Tick only these unticks it, which can lower the share.
 - Names with the same fee can tie for a budget, and then just one of the best choices is suggested.
 - A price or a budget goes from 0 to 1,000,000, in the currency that was chosen when the survey
   began. Anything else gets "Enter an amount from 0 to 1,000,000, such as 12 or 9.50." A price gets
@@ -186,7 +190,8 @@ print were checked by hand alone.
 - After an update, reload any tab that's still open. An older page doesn't tell two starts apart if
   their name and currency match, and its first save looks like a new survey to this one. The page
   from before the price list drops the list when it saves, and can't read a name of ours.
-- If a save fails, the foot says so until one works, and the browser asks before you leave.
+- If a save fails, the foot says so until one works, and the browser asks before you leave. If
+  another tab saves meanwhile, this one's work stays unsaved even once there's room.
 - The page looks nothing up. Prices and owners are what you enter.
 
 ## The code

@@ -1,5 +1,7 @@
 # Reviews
 
+The bugs in these two reviews have been fixed. The gaps stay, as limits that README.md gives.
+
 ## 2027-01-08, second review, of 8751607
 
 Four bugs, each of which needs an unusual situation. The first loses listeners. The code hasn't
