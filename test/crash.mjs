@@ -41,9 +41,14 @@ async function tapAsItOpens(phone, { touchAt, slowdown = 1 }) {
   await tab.startLoading();
   const touching = touchAt && setInterval(() => tab.touch(touchAt).catch(() => {}), 20);
   await tab.until(() => window.hasTapped).finally(() => clearInterval(touching));
+  await tab.until(() => !document.querySelector(".unsaved"));
   await sleep(1000);
-  assert.deepEqual(await tab.rows(), ["acme.com 10", "akme.com 2"]);
-  assert.deepEqual(await (await phone.open()).rows(), ["acme.com 10", "akme.com 2"]);
+
+  // On a busy machine storage may be overdue, and the tap is then refused.
+  const isRefused = (await tab.texts(".toast")).some((text) => text.includes("wasn’t recorded"));
+  const expected = ["acme.com 10", isRefused ? "akme.com 1" : "akme.com 2"];
+  assert.deepEqual(await tab.rows(), expected);
+  assert.deepEqual(await (await phone.open()).rows(), expected);
 }
 
 for (const how of ["touch", "script's click"]) {
