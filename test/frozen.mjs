@@ -26,7 +26,8 @@ for (const [site, code, fee] of [
     await other.run((currency) => {
       const menu = document.querySelector("select");
       menu.value = currency;
-      for (const kind of ["input", "change"]) menu.dispatchEvent(new Event(kind, { bubbles: true }));
+      menu.dispatchEvent(new Event("input", { bubbles: true }));
+      menu.dispatchEvent(new Event("change", { bubbles: true }));
     }, code.toLowerCase());
     for (const label of ["Start", "Clear it"]) await other.click(label);
     await other.until(() => !control("Start"));

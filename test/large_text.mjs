@@ -49,7 +49,7 @@ test("with ordinary text on an ordinary phone, the foot stays short", async (t) 
   }
 });
 
-// Runs in the page. Gives the controls that are left behind the foot, with room to spare above them.
+// Runs in the page. Gives the controls that are left behind the foot, with room above them.
 function coveredByFoot() {
   const covered = [...document.querySelectorAll(".parts :is(button, input)")].filter((it) => {
     scrollTo(0, 0);

@@ -86,6 +86,7 @@ task guard_unsaved_work {
   await router.ask_before_leaving("Your latest work isn’t saved. Leave anyway?")
 }
 
+// Every save goes through here, so that none can replace what a crash has yet to give back.
 fn change_sheet<R: Owned>(make_change: pure fn(edit Sheet) -> R) -> R {
   if @has_storage_answered { return @slot.change(make_change) }
 

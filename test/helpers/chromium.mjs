@@ -101,7 +101,8 @@ function control(label) {
   );
 }
 
-const asCall = (code, args) => `{ const control = ${control}; (${code})(...${JSON.stringify(args)}) }`;
+const asCall = (code, args) =>
+  `{ const control = ${control}; (${code})(...${JSON.stringify(args)}) }`;
 
 class Tab {
   constructor(send) {
