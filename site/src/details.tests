@@ -1,5 +1,6 @@
 import test_tabs { css, open_tab, role, wait }
 import ./person { fees, set_price }
+import ./stored { Row, Stored }
 
 with test_tabs
 
@@ -86,9 +87,7 @@ const owners: List<(Text, Text)> = [
 ]
 
 fn saved_row(price: Int, owner: Int) -> Text {
-  `{"survey":{"site":"a.com","variants":{"b.com":{"price":PRICE,"mark":"MARK"}},"strokes":[]}}`
-    .replace("PRICE", "{price}")
-    .replace("MARK", owners[owner].0)
+  Stored { rows: [Row { name: "b.com", price, mark: owners[owner].0 }] }.text()
 }
 
 type Editor = nobody | this_tab | other_tab | both_tabs
@@ -98,12 +97,12 @@ test "Save writes the fields that were changed on the slip, and leaves the other
   (price_by, owner_by) = (Editor.all[each(0..4)], Editor.all[each(0..4)])
   was = each(0..3)
   tab = open_tab("/")
-  tab.store(:unsent, "tally", saved_row(5, was))
+  stored.write(tab, saved_row(5, was))
   tab.click("Price and owner of b.com")
 
   their_price = if price_by is :other_tab | :both_tabs { 6 } else { 5 }
   their_owner = if owner_by is :other_tab | :both_tabs { (was + 2) % 3 } else { was }
-  tab.store(:unsent, "tally", saved_row(their_price, their_owner))
+  stored.write(tab, saved_row(their_price, their_owner))
   if price_by is :this_tab | :both_tabs { tab.type("Price a year, in USD", "7") }
   if owner_by is :this_tab | :both_tabs { tab.click(owners[(was + 1) % 3].1) }
   tab.click("Save")

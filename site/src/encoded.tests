@@ -1,9 +1,8 @@
 // Names in their xn-- form, which is how a browser's address may give one such as müller.de.
-import json
 import test_tabs { BrowserTab, open_tab }
 import ./domain
 import ./person { enter, rows, start_survey }
-import ./survey { Survey }
+import ./stored { Row, Stored }
 
 const refusal = "Type this name in its own letters, such as müller.de, and not in its xn-- form."
 
@@ -13,10 +12,10 @@ fn expect_refused(tab: BrowserTab, field: Str, typed: Str) {
 
 test "a site in its xn-- form is refused, and nothing is cleared" with test_tabs {
   tab = person.survey_of_acme(each([], ["akme"]))
-  before = tab.stored(:unsent, "tally")
+  before = stored.read(tab)
   start_survey(tab, "https://XN--mller-kva.de/")
   expect_refused(tab, "Your domain, spelled correctly", "https://XN--mller-kva.de/")
-  expect tab.stored(:unsent, "tally") == before
+  expect stored.read(tab) == before
 }
 
 test "so is a spelling or a correction, and Part C never offers the site" with test_tabs {
@@ -47,15 +46,8 @@ const encoded_survey = `{"survey":{"site":"xn--mller-kva.de","variants":{`
   + `"strokes":["xn--mller-kva.de","müller.de","müller.de","xn--mler-0ra.de"],"list_prices":{}},`
   + `"currency":"usd","is_sample":false}`
 
-fn open_encoded_survey() -> BrowserTab {
-  tab = open_tab("/")
-  tab.store(:unsent, "tally", encoded_survey)
-  tab.reload()
-  tab
-}
-
 test "an older survey keeps its xn-- rows, in every tab, but gets no more" with test_tabs {
-  tab = open_encoded_survey()
+  tab = stored.open(encoded_survey)
   expect rows(tab) == ["xn--mller-kva.de 1", "müller.de 2", "xn--mler-0ra.de 1"]
   expect person.fees(tab) == ["$10", "Price?"] and tab.is_checked("Buy müller.de")
   expect person.totals(tab)[0] == "3 of 4 listeners"
@@ -70,21 +62,19 @@ test "an older survey keeps its xn-- rows, in every tab, but gets no more" with 
 }
 
 test "no control brings back an xn-- row that another tab has just removed" with test_tabs {
-  tab = open_encoded_survey()
+  tab = stored.open(encoded_survey)
   control = each("Add a stroke to xn--mler-0ra.de", "Add", "Correct it")
   tab.type("New spelling", "xn--mler-0ra")
   if control == "Correct it" { person.retype(tab, "müller.de", "xn--mler-0ra") }
-  theirs = encoded_survey
-    .replace(`,"xn--mler-0ra.de":{"mark":"open"}`, "")
-    .replace(`,"xn--mler-0ra.de"`, "")
-  tab.store(:unsent, "tally", theirs, is_heard: false)
-  tab.click(control)
-  expect tab.is_visible(refusal) and tab.stored(:unsent, "tally") == theirs
-}
+  theirs = Stored {
+    site: "xn--mller-kva.de",
+    rows: [Row { name: "müller.de", price: 10, mark: "ticked" }],
+    strokes: ["xn--mller-kva.de", "müller.de", "müller.de"],
+  }.text()
 
-fn survey_of(site: Str) -> Survey {
-  json.try_decode<Survey>(`{"site":"SITE","variants":{},"strokes":[]}`.replace("SITE", site))
-    else panic("it doesn't open")
+  stored.write(tab, theirs, is_heard: false)
+  tab.click(control)
+  expect tab.is_visible(refusal) and stored.read(tab) == theirs
 }
 
 test "any part that begins with xn-- is refused, however it's typed" {
@@ -93,17 +83,18 @@ test "any part that begins with xn-- is refused, however it's typed" {
     lead + each("xn--", "XN--", "xN --", "ｘｎ－－") + each("", "p1ai", "a.de", "a.co.uk/b", "a&b")
   expect domain.parse_site(typed) == :refused(:encoded)
   for site in ["acme.com", "xn--mller-kva.de", "akme.xn--p1ai"] {
-    expect survey_of(site).parse(typed) == :refused(:encoded)
+    expect Stored { site }.survey().parse(typed) == :refused(:encoded)
   }
 }
 
 test "xn-- anywhere else is left alone" {
   typed = each("xn-a.de", "axn--b.de", "a-xn--b.de", "xn.de", "acme.de/xn--a", "acme.de/a.xn--b")
-  expect domain.parse_site(typed) is :name(_) and survey_of("acme.com").parse(typed) is :name(_)
+  expect domain.parse_site(typed) is :name(_)
+    and Stored { site: "acme.com" }.survey().parse(typed) is :name(_)
 }
 
 test "a spelling with no ending still gets an older site's, even in the xn-- form" {
-  var survey = survey_of("acme.xn--p1ai")
+  var survey = Stored { site: "acme.xn--p1ai" }.survey()
   :name(name) = survey.parse("akme") else panic("it was refused")
   expect name == "akme.xn--p1ai" and survey.add_stroke(name)
 }

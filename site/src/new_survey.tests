@@ -1,5 +1,6 @@
 import test_tabs { css, open_tab }
 import ./person { enter, start_survey }
+import ./stored { Row, Stored }
 
 with test_tabs
 
@@ -55,10 +56,10 @@ test "a price is worth asking about, even with no strokes left, and a blank form
 
 test "a tab that slept on the sample asks before it clears a survey made in another" {
   tab = open_tab("/")
-  theirs = `{"survey":{"site":"acme.com","variants":{},"strokes":["acme.com"]}}`
-  tab.store(:unsent, "tally", theirs, is_heard: false)
+  theirs = Stored { site: "acme.com", strokes: ["acme.com"] }.text()
+  stored.write(tab, theirs, is_heard: false)
   start_survey(tab, "other")
-  expect tab.stored(:unsent, "tally") == theirs
+  expect stored.read(tab) == theirs
   expect tab.is_visible("Clear the survey of acme.com?")
 }
 
@@ -75,30 +76,35 @@ test "a yes to clearing one survey doesn't clear the one that has taken its plac
   expect person.rows(other) == ["acme.com 0", "akme.com 1"]
 }
 
+const unreadable_price: Text =
+  `{"survey":{"site":"b.com","variants":{"c.com":{"price":"unreadable"}},"strokes":["c.com"]}}`
+
 // Each differs from the one before in just one thing.
-const saved_work: List<Text> = [
-  `{"survey":{"site":"a.com","variants":{},"strokes":[],"list_prices":{"com":5}}}`,
-  `{"survey":{"site":"a.com","variants":{},"strokes":[],"list_prices":{"com":6}}}`,
-  `{"survey":{"site":"a.com","variants":{"c.com":{}},"strokes":[],"list_prices":{"com":6}}}`,
-  `{"survey":{"site":"a.com","variants":{"c.com":{}},"strokes":[]}}`,
-  `{"survey":{"site":"a.com","variants":{"c.com":{"price":5}},"strokes":[]}}`,
-  `{"survey":{"site":"a.com","variants":{"c.com":{"price":5}},"strokes":["c.com"]}}`,
-  `{"survey":{"site":"b.com","variants":{"c.com":{"price":5}},"strokes":["c.com"]}}`,
-  `{"survey":{"site":"b.com","variants":{"c.com":{"price":"unreadable"}},"strokes":["c.com"]}}`,
-]
+fn kinds_of_work() -> List<Text> {
+  (unpriced, priced) = (Row { name: "c.com" }, Row { name: "c.com", price: 5 })
+  [
+    Stored { list_prices: [("com", 5)] },
+    Stored { list_prices: [("com", 6)] },
+    Stored { rows: [unpriced], list_prices: [("com", 6)] },
+    Stored { rows: [unpriced] },
+    Stored { rows: [priced] },
+    Stored { rows: [priced], strokes: ["c.com"] },
+    Stored { site: "b.com", rows: [priced], strokes: ["c.com"] },
+  ].map(work => work.text()) + [unreadable_price]
+}
 
 test "whatever another tab saves, and whenever, it's kept until a later question gets a yes" {
   set_time_limit(4m)
-  tab = open_tab("/")
+  (tab, saved_work) = (open_tab("/"), kinds_of_work())
   (at, is_heard, is_asking) = (each(0..saved_work.size), each(true, false), each(true, false))
   if is_asking {
-    tab.store(:unsent, "tally", saved_work[(at + 1) % saved_work.size])
+    stored.write(tab, saved_work[(at + 1) % saved_work.size])
     start_survey(tab, "other")
   }
 
-  tab.store(:unsent, "tally", saved_work[at], is_heard: is_heard)
+  stored.write(tab, saved_work[at], is_heard: is_heard)
   if is_asking { tab.click("Clear it") } else { start_survey(tab, "other") }
-  expect tab.stored(:unsent, "tally") == saved_work[at]
+  expect stored.read(tab) == saved_work[at]
   tab.click("Clear it")
   tab.reload()
   expect person.rows(tab) == ["other.com 0"]

@@ -1,9 +1,9 @@
 // Surveys that were saved before there was a price list, or when a name under another could still
 // have a row or be the site.
-import json
-import test_tabs { BrowserTab, open_tab }
+import test_tabs
 import ./person { enter, rows }
-import ./survey { Survey, Variant }
+import ./stored { Row, Stored }
+import ./survey { Variant }
 
 // As the page wrote it then.
 const shop_survey = `{"survey":{"site":"shop.acme.com",`
@@ -11,15 +11,8 @@ const shop_survey = `{"survey":{"site":"shop.acme.com",`
   + `"strokes":["shop.acme.com","shop.acme.com","akme.acme.com"]},`
   + `"currency":"usd","is_sample":false}`
 
-fn open_shop_survey() -> BrowserTab {
-  tab = open_tab("/")
-  tab.store(:unsent, "tally", shop_survey)
-  tab.reload()
-  tab
-}
-
 test "an older survey opens and works as it did, but gets no more such rows" with test_tabs {
-  tab = open_shop_survey()
+  tab = stored.open(shop_survey)
   expect person.totals(tab)[0] == "3 of 3 listeners"
   tab.click("Add a stroke to akme.acme.com")
   for typed in ["AKME.acme.com", "akme", "ww.acme.com"] { enter(tab, typed) }
@@ -31,7 +24,7 @@ test "an older survey opens and works as it did, but gets no more such rows" wit
 }
 
 test "an older row's ending is everything from its first dot" with test_tabs {
-  tab = open_shop_survey()
+  tab = stored.open(shop_survey)
   enter(tab, "akme")
   person.set_price(tab, "akme.acme.com", "")
   person.set_list_price(tab, ".com", "10")
@@ -47,9 +40,7 @@ const unlisted_survey = `{"survey":{"site":"acme.com","variants":{`
   + `"currency":"usd","is_sample":false}`
 
 test "a survey from before the price list opens as it was, and can be given one" with test_tabs {
-  tab = open_tab("/")
-  tab.store(:unsent, "tally", unlisted_survey)
-  tab.reload()
+  tab = stored.open(unlisted_survey)
   expect rows(tab) == ["acme.com 1", "akme.com 1", "acmy.com 1", "acne.com 1"]
   expect person.fees(tab) == ["$12", "Price?", "Taken"]
     and person.price_list(tab) == [".com Price?"]
@@ -62,7 +53,7 @@ test "a survey from before the price list opens as it was, and can be given one"
 }
 
 test "a row can be corrected to an older row, or to an older site" with test_tabs {
-  tab = open_shop_survey()
+  tab = stored.open(shop_survey)
   for meant in ["akme.acme.com", "www.shop.acme.com"] {
     enter(tab, "oops")
     person.retype(tab, "oops.com", meant)
@@ -73,13 +64,13 @@ test "a row can be corrected to an older row, or to an older site" with test_tab
 }
 
 test "no control brings back an older row that another tab has just removed" with test_tabs {
-  tab = open_shop_survey()
+  tab = stored.open(shop_survey)
   enter(tab, "oops")
   control = each("Add a stroke to akme.acme.com", "Add", "Correct it")
   tab.type("New spelling", "akme.acme.com")
   if control == "Correct it" { person.retype(tab, "oops.com", "akme.acme.com") }
-  theirs = `{"survey":{"site":"shop.acme.com","variants":{"oops.com":{}},"strokes":["oops.com"]}}`
-  tab.store(:unsent, "tally", theirs, is_heard: false)
+  theirs = Stored { site: "shop.acme.com", rows: [Row { name: "oops.com" }], strokes: ["oops.com"] }
+  stored.write(tab, theirs.text(), is_heard: false)
   tab.click(control)
   expect tab.is_visible("akme.acme.com can’t be registered by itself. It’s part of acme.com.")
   expect tab.value("New spelling") == "akme.acme.com"
@@ -88,7 +79,7 @@ test "no control brings back an older row that another tab has just removed" wit
 }
 
 test "an older row that Undo has removed doesn't come back" with test_tabs {
-  tab = open_shop_survey()
+  tab = stored.open(shop_survey)
   person.set_price(tab, "akme.acme.com", "")
   for control in ["Buy akme.acme.com", "Undo"] { tab.click(control) }
   enter(tab, "akme.acme.com")
@@ -96,17 +87,11 @@ test "an older row that Undo has removed doesn't come back" with test_tabs {
   expect rows(tab) == ["shop.acme.com 2"]
 }
 
-fn older_survey(site: Str, row: Str) -> Survey {
-  text =
-    `{"site":"SITE","variants":{"ROW":{"price":5,"mark":"taken"}},"strokes":["ROW","SITE","ROW"]}`
-  json.try_decode<Survey>(text.replace("SITE", site).replace("ROW", row))
-    else panic("it doesn't open")
-}
-
 test "an older survey opens whole, and its rows are found, whatever the shape of its names" {
   rest = each("", "a.", "a.b.") + each("", "c.", "com.", "acme.") + each("d", "uk", "com")
   (site, row) = ("shop.{rest}", "ww.{rest}")
-  opened = older_survey(site, row)
+  variant = Row { name: row, price: 5, mark: "taken" }
+  opened = Stored { site, rows: [variant], strokes: [row, site, row] }.survey()
   expect opened.site == site and opened.strokes == [row, site, row]
   expect opened.variants.get(row) == Variant { price: 5, mark: :taken }
   for name in [site, row] { expect opened.parse(name.upper_ascii()) == :name(name) }
@@ -121,5 +106,5 @@ test "a spelling with no ending gets the site's, or its parent's if the rule wou
     ("acme.com.au", "akme.com.au"),
     ("ww.abc.io", "akme.abc.io"),
   )
-  expect older_survey(site, "b.com").parse("akme") == :name(expected)
+  expect Stored { site }.survey().parse("akme") == :name(expected)
 }

@@ -1,6 +1,7 @@
 // Misspellings that the company already owns.
 import test_tabs { BrowserTab, css, open_tab, role, wait }
 import ./person { fees, set_owner, totals }
+import ./stored { Row, Stored }
 
 with test_tabs
 
@@ -52,10 +53,11 @@ test "the foot has a part for ours just while a name is, even one with no stroke
 
 test "a sleeping tab can't tick a name that another tab has made ours" {
   tab = open_tab("/")
-  shown = `{"survey":{"site":"a.com","variants":{"b.com":{"price":5}},"strokes":["b.com"]}}`
-  tab.store(:unsent, "tally", shown)
+  row = Row { name: "b.com", price: 5 }
+  shown = Stored { rows: [row], strokes: ["b.com"] }
+  stored.write(tab, shown.text())
   tab.type("Most to spend a year, in USD", "5")
-  tab.store(:unsent, "tally", shown.replace(`5}`, `5,"mark":"ours"}`), is_heard: false)
+  stored.write(tab, Stored { ..shown, rows: [Row { ..row, mark: "ours" }] }.text(), is_heard: false)
   tab.click(each("Buy b.com", "Tick only these"))
   expect fees(tab) == ["Ours"] and not tab.is_checked("Buy b.com")
 }

@@ -69,9 +69,3 @@ pub fn survey_of_acme(spellings: [Str]) -> BrowserTab {
   for spelling in spellings { enter(tab, spelling) }
   tab
 }
-
-// What's saved once another tab has put these rows and strokes on the blank form that `tab` shows.
-pub fn filled_in_elsewhere(tab: BrowserTab, answers: Str) -> Text {
-  blank = tab.stored(:unsent, "tally") else panic("no survey has been started")
-  blank.replace(`"variants":{},"strokes":[]`, answers)
-}

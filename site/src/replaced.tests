@@ -1,6 +1,7 @@
 // A tab that still shows a survey which another tab has cleared.
 import test_tabs { BrowserTab, css, open_tab, role }
 import ./person { enter, fees, price_list, rows, survey_of_acme }
+import ./stored
 
 with test_tabs
 
@@ -17,10 +18,10 @@ fn start_again(tab: BrowserTab, site: Str, currency: Str) {
 
 // Returns what `steps` would save in another tab, and leaves this one as it was.
 fn saved_elsewhere(tab: BrowserTab, steps: fn()) -> Text? {
-  before = tab.stored(:unsent, "tally")
+  before = stored.read(tab)
   steps()
-  after = tab.stored(:unsent, "tally")
-  tab.store(:unsent, "tally", before)
+  after = stored.read(tab)
+  stored.write(tab, before)
   after
 }
 
@@ -40,7 +41,7 @@ test "a row's slip doesn't save into a new survey" {
   tab.click("Price and owner of akme.com")
   tab.type("Price a year, in USD", "99")
   tab.click("Already ours")
-  tab.store(:unsent, "tally", theirs, is_heard: each(true, false))
+  stored.write(tab, theirs, is_heard: each(true, false))
   if tab.is_visible("Save") { tab.click("Save") }
   expect fees(tab) == [fee] and fees(open_tab("/")) == [fee]
 }
@@ -56,7 +57,7 @@ test "a list price's slip closes if another tab starts the same name again" {
 test "a tap on a practice round is refused, and the next goes to the real survey" {
   tab = survey_of_acme(["akme"])
   theirs = saved_elsewhere(tab, () => start_again(tab, "acme.com", "US dollars"))
-  tab.store(:unsent, "tally", theirs, is_heard: false)
+  stored.write(tab, theirs, is_heard: false)
   tab.click("Add a stroke to akme.com")
   expect tab.is_visible(refusal) and rows(tab) == ["acme.com 0"]
 

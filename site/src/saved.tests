@@ -1,16 +1,17 @@
 import test_tabs { BrowserTab, css, open_tab, role, wait }
 import ./person
+import ./stored { Row, Stored }
 
 with test_tabs
 
 test "a saved survey that can't be read is reported, and not passed off as the sample" {
   tab = open_tab("/")
   expect tab.count(css(".unreadable")) == 0
-  text = each(
-    `{"survey":{"site":"a.com","variants":{},"strokes":["b.com"]}}`,
-    `{"survey":{"site":"a.com","variants":{"WWW.A.com":{}},"strokes":["WWW.A.com"]}}`,
+  damaged = each(
+    Stored { strokes: ["b.com"] },
+    Stored { rows: [Row { name: "WWW.A.com" }], strokes: ["WWW.A.com"] },
   )
-  tab.store(:unsent, "tally", text)
+  stored.write(tab, damaged.text())
   tab.reload()
   expect tab.has_text(css(".unreadable"), "couldn’t be read")
 }
@@ -26,8 +27,13 @@ test "a stroke that can't be saved is reported" {
 test "a tap keeps a stroke that another tab has saved at the same moment" {
   tab = open_tab("/")
   person.start_survey(tab, "a.com")
-  theirs = person.filled_in_elsewhere(tab, `"variants":{"b.com":{}},"strokes":["b.com"]`)
-  tab.store(:unsent, "tally", theirs, is_heard: false)
+  theirs = Stored {
+    rows: [Row { name: "b.com" }],
+    strokes: ["b.com"],
+    start_id: stored.start_id(tab),
+  }
+
+  stored.write(tab, theirs.text(), is_heard: false)
   tab.click("Add a stroke to a.com")
   expect person.rows(tab) == ["a.com 1", "b.com 1"]
 }
@@ -43,8 +49,8 @@ test "no other change loses a stroke that another tab has saved at the same mome
     "Correct it",
   )
   tab = ready_to_press(control)
-  theirs = shown_survey.replace(`["b.com"]`, `["b.com","c.com"]`)
-  tab.store(:unsent, "tally", theirs, is_heard: false)
+  theirs = Stored { ..shown_survey, strokes: ["b.com", "c.com"] }
+  stored.write(tab, theirs.text(), is_heard: false)
   expect person.rows(tab).has("c.com 0")
   press(tab, control)
   tab.reload()
@@ -54,10 +60,14 @@ test "no other change loses a stroke that another tab has saved at the same mome
 test "Undo takes the newest stroke, and keeps the price and tick, that another tab has just saved" {
   tab = open_tab("/")
   person.start_survey(tab, "a.com")
-  variants = `"variants":{"b.com":{"price":5,"mark":"ticked"}}`
-  theirs = person.filled_in_elsewhere(tab, variants + `,"strokes":["a.com","b.com"]`)
+  theirs = Stored {
+    rows: [Row { name: "b.com", price: 5, mark: "ticked" }],
+    strokes: ["a.com", "b.com"],
+    start_id: stored.start_id(tab),
+  }
+
   tab.click("Add a stroke to a.com")
-  tab.store(:unsent, "tally", theirs, is_heard: false)
+  stored.write(tab, theirs.text(), is_heard: false)
   tab.click("Undo")
   expect person.rows(tab) == ["a.com 1", "b.com 0"]
   expect person.fees(tab) == ["$5"] and tab.is_checked("Buy b.com")
@@ -76,11 +86,7 @@ test "names outside ASCII are read back as they were saved" {
 
 test "a survey of a thousand listeners and forty spellings adds up" {
   tab = open_tab("/")
-  names = List.filled_by(40, n => "\"a{n}.com\"")
-  variants = List.filled_by(40, n => "{names[n]}:\{\"price\":{n + 1}}").join(",")
-  strokes = List.filled_by(1000, n => names[n % 40]).join(",")
-  text = `{"survey":{"site":"a.com","variants":{VARIANTS},"strokes":[STROKES]}}`
-  tab.store(:unsent, "tally", text.replace("VARIANTS", variants).replace("STROKES", strokes))
+  stored.write(tab, stored.long_survey(40, 1000, n => n + 1).text())
   tab.type("Most to spend a year, in USD", "220")
   tab.click("Tick only these")
   expect person.totals(tab)
@@ -97,14 +103,16 @@ test "a slip closes if another tab takes its row away" {
 
 test "a tap in a tab that slept on the sample adds no listener to a real survey" {
   tab = open_tab("/")
-  theirs = `{"survey":{"site":"acme.com","variants":{},"strokes":["acme.com"]}}`
-  tab.store(:unsent, "tally", theirs, is_heard: false)
+  theirs = Stored { site: "acme.com", strokes: ["acme.com"] }.text()
+  stored.write(tab, theirs, is_heard: false)
   tab.click("Add a stroke to flourandtime.com")
   expect person.rows(tab) == ["acme.com 1"]
 }
 
-const shown_answers = `"variants":{"b.com":{"price":5},"c.com":{}},"strokes":["b.com"]`
-const shown_survey = `{"survey":{"site":"a.com",` + shown_answers + `}}`
+const shown_survey = Stored {
+  rows: [Row { name: "b.com", price: 5 }, Row { name: "c.com" }],
+  strokes: ["b.com"],
+}
 
 // Two slips have a button called Save.
 const list_save = "Save, in the price list"
@@ -124,9 +132,9 @@ const changing_controls: List<Text> = [
   "Correct it",
 ]
 
-fn ready_to_press(control: Str, shown: Str = shown_survey) -> BrowserTab {
+fn ready_to_press(control: Str, shown: Stored = shown_survey) -> BrowserTab {
   tab = open_tab("/")
-  tab.store(:unsent, "tally", shown)
+  stored.write(tab, shown.text())
   match control {
     "Add" => tab.type("New spelling", "d")
     "Tick only these" => tab.type("Most to spend a year, in USD", "5")
@@ -155,23 +163,23 @@ test "no change that was meant for one survey is made to another" {
   control = changing_controls[each(0..changing_controls.size)]
   tab = ready_to_press(control)
   theirs = each(
-    shown_survey.replace("a.com", "z.com"),
-    shown_survey.replace(`]}}`, `]},"currency":"inr"}`),
-  )
-  tab.store(:unsent, "tally", theirs, is_heard: false)
+    Stored { ..shown_survey, site: "z.com" },
+    Stored { ..shown_survey, currency: "inr" },
+  ).text()
+  stored.write(tab, theirs, is_heard: false)
   press(tab, control)
-  expect tab.stored(:unsent, "tally") == theirs
+  expect stored.read(tab) == theirs
   expect tab.is_visible("That wasn’t recorded, since another tab has started a new survey.")
 }
 
 // Two surveys that differ only in being started at different times. The first may be from before
 // the page could tell such surveys apart.
-fn twin_surveys() -> (Text, Text) {
+fn twin_surveys() -> (Stored, Text) {
   tab = open_tab("/")
   person.start_survey(tab, "a.com")
-  first = each(person.filled_in_elsewhere(tab, shown_answers), shown_survey)
+  first = each(Stored { ..shown_survey, start_id: stored.start_id(tab) }, shown_survey)
   person.start_survey(tab, "a.com")
-  second = person.filled_in_elsewhere(tab, shown_answers)
+  second = Stored { ..shown_survey, start_id: stored.start_id(tab) }.text()
   tab.close()
   (first, second)
 }
@@ -182,37 +190,36 @@ test "every control changes only the survey that it was shown for, however like 
   (first, second) = twin_surveys()
   tab = ready_to_press(control, shown: first)
   is_heard = each(false, true)
-  tab.store(:unsent, "tally", second, is_heard: is_heard)
+  stored.write(tab, second, is_heard: is_heard)
   if not is_heard {
     press(tab, control)
     expect tab.is_visible("That wasn’t recorded, since another tab has started a new survey.")
   }
 
-  expect tab.count(role(:dialog)) == 0 and tab.stored(:unsent, "tally") == second
+  expect tab.count(role(:dialog)) == 0 and stored.read(tab) == second
 }
 
 test "a yes clears only the survey that it was asked about, however like it the next is" {
   (first, second) = twin_surveys()
   tab = ready_to_press("Undo", shown: first)
   person.start_survey(tab, "other")
-  tab.store(:unsent, "tally", second, is_heard: each(false, true))
+  stored.write(tab, second, is_heard: each(false, true))
   tab.click("Clear it")
-  expect tab.stored(:unsent, "tally") == second
+  expect stored.read(tab) == second
   tab.click("Clear it")
   expect person.rows(tab) == ["other.com 0"]
 }
 
 // As a later version of the page might save it.
-const unreadable_survey =
-  `{"survey":{"site":"a.com","variants":{},"strokes":["a.com"]},"currency":"nzd"}`
+const unreadable_survey = Stored { strokes: ["a.com"], currency: "nzd" }.text()
 
 test "a survey that can't be read is cleared only after a yes" {
   tab = open_tab("/")
-  tab.store(:unsent, "tally", unreadable_survey, is_heard: each(true, false))
+  stored.write(tab, unreadable_survey, is_heard: each(true, false))
   person.start_survey(tab, "other")
-  expect tab.stored(:unsent, "tally") == unreadable_survey
+  expect stored.read(tab) == unreadable_survey
   tab.click("Keep it")
-  expect tab.stored(:unsent, "tally") == unreadable_survey
+  expect stored.read(tab) == unreadable_survey
   tab.click("Start")
   expect tab.is_visible("Clear the survey that couldn’t be read?")
   tab.click("Clear it")
@@ -224,20 +231,20 @@ test "no change replaces a survey that can't be read" {
   set_time_limit(2m)
   control = changing_controls[each(0..changing_controls.size)]
   tab = ready_to_press(control)
-  tab.store(:unsent, "tally", unreadable_survey, is_heard: false)
+  stored.write(tab, unreadable_survey, is_heard: false)
   press(tab, control)
   tab.reload()
   for on_sample in ["Add a stroke to flourandtime.com", "Buy flournthyme.com", "Undo"] {
     tab.click(on_sample)
   }
 
-  expect tab.stored(:unsent, "tally") == unreadable_survey
+  expect stored.read(tab) == unreadable_survey
   expect tab.count(css(".unreadable")) == 1 and not tab.is_checked("Buy flournthyme.com")
 }
 
 test "a new survey can be filled in even if it can't be saved over an unreadable one" {
   tab = open_tab("/")
-  tab.store(:unsent, "tally", unreadable_survey)
+  stored.write(tab, unreadable_survey)
   tab.set_storage_full(true)
   person.start_survey(tab, "other")
   tab.click("Clear it")
@@ -275,7 +282,7 @@ test "after any change that can't be saved, the foot says so until a save has wo
 
 test "refused taps say so, without filling the screen" {
   tab = open_tab("/")
-  tab.store(:unsent, "tally", unreadable_survey)
+  stored.write(tab, unreadable_survey)
   for _ in 0..8 { tab.click("Undo") }
   wait(1s)
   expect tab.count(css(".toast")) == 3

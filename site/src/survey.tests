@@ -1,4 +1,5 @@
 import ./helpers { tallied }
+import ./stored { Row, Stored }
 
 test "a spelling gets one row, however often it's heard" {
   survey = tallied([("akme.com", 2), ("acme.com", 1), ("acmy.com", 1), ("akme.com", 1)])
@@ -58,18 +59,14 @@ test "correcting or removing a row leaves the others in their order" {
 }
 
 test "saved text with a listener in no row isn't accepted" {
-  expect json.try_decode<Survey>(`{"site":"a.com","variants":{},"strokes":["a.com"]}`) is not none
-  expect json.try_decode<Survey>(`{"site":"a.com","variants":{},"strokes":["b.com"]}`) is none
-}
-
-fn can_be_read(site: Str, variant: Str) -> Bool {
-  text = `{"site":"SITE","variants":{"VARIANT":{}},"strokes":[]}`
-  json.try_decode<Survey>(text.replace("SITE", site).replace("VARIANT", variant)) is not none
+  expect Stored { site: "a.com", strokes: ["a.com"] }.can_be_read()
+  expect not Stored { site: "a.com", strokes: ["b.com"] }.can_be_read()
 }
 
 test "saved text is accepted only if its names are as typing would give them" {
   for good in ["akme.com", "wwwacme.com", "café.fr", "ac-me.co.uk"] {
-    expect can_be_read("acme.com", good) and can_be_read(good, "acme.com")
+    expect Stored { site: "acme.com", rows: [Row { name: good }] }.can_be_read()
+    expect Stored { site: good, rows: [Row { name: "acme.com" }] }.can_be_read()
   }
 
   bad = each(
@@ -84,7 +81,8 @@ test "saved text is accepted only if its names are as typing would give them" {
     "salt&pepper.com",
     "",
   )
-  expect not can_be_read("acme.com", bad) and not can_be_read(bad, "acme.com")
+  expect not Stored { site: "acme.com", rows: [Row { name: bad }] }.can_be_read()
+  expect not Stored { site: bad, rows: [Row { name: "acme.com" }] }.can_be_read()
 }
 
 const plain_characters = "abcdefghijklmnopqrstuvwxyz0123456789-"

@@ -1,6 +1,7 @@
 // When Undo takes a row away, and when it leaves one.
 import test_tabs { BrowserTab, css, open_tab }
 import ./person { enter, price_list, rows, survey_of_acme, totals }
+import ./stored { Row, Stored }
 
 with test_tabs
 
@@ -108,14 +109,14 @@ test "a row's own price, tick or owner keeps it, until that's cleared" {
 
 test "Undo keeps a row that another tab has just priced, ticked or given a stroke" {
   tab = open_tab("/")
-  shown = `{"survey":{"site":"a.com","variants":{"b.com":{}},"strokes":["b.com"]}}`
-  tab.store(:unsent, "tally", shown)
+  shown = Stored { rows: [Row { name: "b.com" }], strokes: ["b.com"] }
+  stored.write(tab, shown.text())
   (theirs, count) = each(
-    (shown.replace(`{}`, `{"price":5}`), 0),
-    (shown.replace(`{}`, `{"mark":"ticked"}`), 0),
-    (shown.replace(`["b.com"]`, `["b.com","b.com"]`), 1),
+    (Stored { ..shown, rows: [Row { name: "b.com", price: 5 }] }, 0),
+    (Stored { ..shown, rows: [Row { name: "b.com", mark: "ticked" }] }, 0),
+    (Stored { ..shown, strokes: ["b.com", "b.com"] }, 1),
   )
-  tab.store(:unsent, "tally", theirs, is_heard: false)
+  stored.write(tab, theirs.text(), is_heard: false)
   expect undo(tab) == "Took a stroke off b.com"
   expect rows(tab) == ["a.com 0", "b.com {count}"]
 }
@@ -126,9 +127,7 @@ const survey_with_empty_row = `{"survey":{"site":"acme.com",`
   + `"currency":"usd","is_sample":false}`
 
 test "an older survey's empty row stays until it's removed by hand" {
-  tab = open_tab("/")
-  tab.store(:unsent, "tally", survey_with_empty_row)
-  tab.reload()
+  tab = stored.open(survey_with_empty_row)
   expect rows(tab) == ["acme.com 1", "akme.com 0"]
   enter(tab, "acmy")
   tab.click("Undo")

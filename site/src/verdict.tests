@@ -1,5 +1,6 @@
 import test_tabs { css, open_tab }
 import ./person
+import ./stored
 
 with test_tabs
 
@@ -40,11 +41,8 @@ test "a ranking stays on one page as it grows" {
 test "a printed ranking has every name" {
   tab = open_tab("/")
   count = each(26, 120)
-  names = List.filled_by(count, n => "a{n}.com")
-  variants = names.map(name => "\"{name}\":\{}").join(",")
-  strokes = names.map(name => "\"{name}\"").join(",")
-  text = `{"survey":{"site":"a.com","variants":{VARIANTS},"strokes":[STROKES]}}`
-  tab.store(:unsent, "tally", text.replace("VARIANTS", variants).replace("STROKES", strokes))
+  long = stored.long_survey(count, count, _ => none)
+  stored.write(tab, long.text())
   tab.set_printing(true)
-  expect tab.texts(css(".offer")) == names and tab.texts(css("table b")).last() == "100%"
+  expect tab.texts(css(".offer")) == long.strokes and tab.texts(css("table b")).last() == "100%"
 }
