@@ -21,9 +21,9 @@ test "a refused price says what's wanted, and the old one stays" {
 
 test "a refused budget says what's wanted" {
   tab = open_tab("/")
-  tab.type("Most to spend a year, in USD", "$50")
+  person.set_budget(tab, "$50")
   tab.press(each("tab", "enter"))
-  expect tab.has_text(css(".foot"), "Most to spend a year, in USD: {wanted}")
+  expect tab.has_text(css(".foot"), "{person.budget_label}: {wanted}")
 }
 
 // A language, what can be typed in it for 1,200, and one entry of each kind that's refused.
@@ -59,7 +59,7 @@ test "every amount is either taken or told what's wanted, in each field and lang
       }
       :budget => {
         set_price(tab, "flournthyme.com", "1143")
-        tab.type("Most to spend a year, in USD", typed)
+        person.set_budget(tab, typed)
         tab.press("enter")
         expect tab.is_visible("87% for $1,200 a year.") == taken.has(typed)
       }

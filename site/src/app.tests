@@ -34,7 +34,7 @@ test "a long name and a high price fit a small phone, with targets that a thumb 
 test "a notice leaves the foot's controls clear" {
   tab = open_tab("/")
   tab.resize(390, 760)
-  tab.type("Most to spend a year, in USD", "$50")
+  person.set_budget(tab, "$50")
   tab.press("tab")
   (dismiss, entry) = (tab.bounding_box("Dismiss"), tab.bounding_box(css(".entry")))
   expect 0.0 <= dismiss.y and dismiss.y + dismiss.height <= entry.y
@@ -43,7 +43,7 @@ test "a notice leaves the foot's controls clear" {
 test "Tab doesn't leave Tick only these behind the foot" {
   tab = open_tab("/")
   tab.resize(800, 1100)
-  tab.type("Most to spend a year, in USD", "55")
+  person.set_budget(tab, "55")
   tab.press("tab")
   expect tab.is_focused("Tick only these")
   expect not tab.bounding_box("Tick only these").overlaps(tab.bounding_box(css(".foot")))
@@ -54,7 +54,7 @@ test "every control that Tab reaches is brought clear of the foot" {
   tab = open_tab("/")
   (width, height) = each((390, 760), (390, 1000), (800, 1100), (1280, 680))
   tab.resize(width, height)
-  tab.type("Most to spend a year, in USD", "55")
+  person.set_budget(tab, "55")
   tab.focus("Start your own")
   while not tab.is_focused("More") {
     expect not tab.bounding_box(css(":focus")).overlaps(tab.bounding_box(css(".foot")))

@@ -33,7 +33,7 @@ test "so is a spelling or a correction, and Part C never offers the site" with t
   }
 
   person.set_list_price(tab, ".de", "10")
-  tab.type("Most to spend a year, in USD", "10")
+  person.set_budget(tab, "10")
   expect person.totals(tab)[0] == "2 of 3 listeners"
   expect tab.is_visible("Buy mueller.de, and reach 100% for $10 a year.")
   for typed in ["xn-mueller", "axn--b"] { enter(tab, typed) }

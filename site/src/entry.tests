@@ -1,26 +1,24 @@
-import test_tabs { BrowserTab, css, open_blank_tab, open_tab }
+import test_tabs { css, open_blank_tab, open_tab }
 import ./person { enter }
 
 with test_tabs
 
-fn shown_note(tab: BrowserTab) -> Text { tab.texts(css("#entry-note"))[0] }
-
 test "a new spelling is typed once, and tapped after that" {
   tab = open_tab("/")
   tab.type("New spelling", "Floor and time")
-  expect shown_note(tab) == "Starts a row for floorandtime.com"
+  expect person.note(tab) == "Starts a row for floorandtime.com"
   tab.press("enter")
   tab.press("enter")
   expect tab.value("New spelling") == ""
   tab.click("Add a stroke to floorandtime.com")
   expect person.rows(tab)[5..] == ["floorandtime.com 2"]
-  expect shown_note(tab) == "Listener 32 spelled floorandtime.com"
+  expect person.note(tab) == "Listener 32 spelled floorandtime.com"
 }
 
 test "capitals and a leading www count under the row that's there" {
   tab = open_tab("/")
   tab.type("New spelling", "WWW.FlourAndThyme.COM")
-  expect shown_note(tab) == "Counts under flourandthyme.com"
+  expect person.note(tab) == "Counts under flourandthyme.com"
   tab.click("Add")
   enter(tab, "www.FlowerAndTime")
   expect person.rows(tab)[..2] == ["flourandthyme.com 12", "flowerandtime.com 8"]
@@ -31,10 +29,10 @@ test "a spelling that can't be a domain stays in the field, uncounted, until it'
   tab = open_tab("/")
   before = person.rows(tab)
   enter(tab, "flour&thyme")
-  expect shown_note(tab) == "A domain name can’t have “&” in it."
+  expect person.note(tab) == "A domain name can’t have “&” in it."
   expect tab.value("New spelling") == "flour&thyme" and person.rows(tab) == before
   tab.type("New spelling", "flour-thyme")
-  expect shown_note(tab) == "Starts a row for flour-thyme.com"
+  expect person.note(tab) == "Starts a row for flour-thyme.com"
 }
 
 test "Undo takes strokes off newest first, even after a reload, until there are none" {
@@ -43,14 +41,14 @@ test "Undo takes strokes off newest first, even after a reload, until there are 
   enter(tab, "floor")
   tab.reload()
   tab.click("Undo")
-  expect shown_note(tab) == "Took a stroke off floor.com, and removed its row"
+  expect person.note(tab) == "Took a stroke off floor.com, and removed its row"
   expect person.rows(tab)[1] == "flowerandtime.com 8" and person.rows(tab).size == 5
   tab.click("Undo")
   expect person.rows(tab)[1] == "flowerandtime.com 7"
   for _ in 0..30 { tab.click("Undo") }
   expect tab.is_disabled("Undo") and tab.count(css(".five")) == 0
   tab.click("Add a stroke to flourandtime.com")
-  expect shown_note(tab) == "Listener 1 spelled flourandtime.com"
+  expect person.note(tab) == "Listener 1 spelled flourandtime.com"
 }
 
 test "on a phone, a new row comes into view above the foot, and the keyboard goes away" {
@@ -68,7 +66,7 @@ test "a name under another is refused, and nothing is recorded" {
   tab = open_tab("/")
   person.start_survey(tab, "acme.com")
   for typed in ["acme", "akme", "ww.akme.com"] { enter(tab, typed) }
-  expect shown_note(tab) == "ww.akme.com can’t be registered by itself. It’s part of akme.com."
+  expect person.note(tab) == "ww.akme.com can’t be registered by itself. It’s part of akme.com."
   expect tab.value("New spelling") == "ww.akme.com"
   expect person.rows(tab) == ["acme.com 1", "akme.com 1"]
   expect person.totals(tab)[0] == "1 of 2 listeners"
@@ -83,11 +81,11 @@ test "a country's ending is accepted, and a refusal names the parent" {
   refused = [("ww.acme.co.uk", "acme.co.uk"), ("ww.acme.io", "acme.io"), ("a.co.com", "co.com")]
   for (name, parent) in refused {
     enter(tab, name)
-    expect shown_note(tab) == "{name} can’t be registered by itself. It’s part of {parent}."
+    expect person.note(tab) == "{name} can’t be registered by itself. It’s part of {parent}."
   }
 
   enter(tab, "a..b.com")
-  expect shown_note(tab) == "A dot needs letters on both sides."
+  expect person.note(tab) == "A dot needs letters on both sides."
   expect person.rows(tab) == ["acme.com 0", "acme.co.uk 1", "acme.com.au 1", "acme.co 1"]
 }
 
@@ -96,7 +94,7 @@ test "all of a refusal can be read on a small phone" {
   tab.resize(320, 568)
   for name in ["ww.akme.com", "ww.{"a".repeat(63)}.com"] {
     enter(tab, name)
-    expect shown_note(tab).starts_with("{name} can’t be registered")
+    expect person.note(tab).starts_with("{name} can’t be registered")
     expect not tab.overflows_horizontally(css("#entry-note"))
   }
 }

@@ -16,7 +16,7 @@ test "a name of ours is in every share, and in no bill, ranking or suggestion" {
   expect legend(tab) == ["11 right", "7 already ours", "6 caught", "2 lost", "4 someone else’s"]
   expect person.ranking(tab) == ["flourandtime.com $12 80%", "flournthyme.com $21.50 87%"]
 
-  tab.type("Most to spend a year, in USD", "10")
+  person.set_budget(tab, "10")
   expect tab.texts(css(".suggestion p")) == ["Buy flournthyme.com, and reach 67% for $9.50 a year."]
   tab.click("Tick only these")
   expect totals(tab)[..2] == ["20 of 30 listeners", "60% → 67%"]
@@ -56,7 +56,7 @@ test "a sleeping tab can't tick a name that another tab has made ours" {
   row = Row { name: "b.com", price: 5 }
   shown = Stored { rows: [row], strokes: ["b.com"] }
   stored.write(tab, shown.text())
-  tab.type("Most to spend a year, in USD", "5")
+  person.set_budget(tab, "5")
   stored.write(tab, Stored { ..shown, rows: [Row { ..row, mark: "ours" }] }.text(), is_heard: false)
   tab.click(each("Buy b.com", "Tick only these"))
   expect fees(tab) == ["Ours"] and not tab.is_checked("Buy b.com")

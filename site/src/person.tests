@@ -12,6 +12,17 @@ pub fn enter(tab: BrowserTab, spelling: Str) {
   tab.click("Add")
 }
 
+// The line above the field at the foot.
+pub fn note(tab: BrowserTab) -> Text { tab.texts(css("#entry-note"))[0] }
+
+pub fn is_note_red(tab: BrowserTab) -> Bool { tab.count(css("#entry-note.problem")) > 0 }
+
+// Presses Undo, and returns the note that then shows.
+pub fn undo(tab: BrowserTab) -> Text {
+  tab.click("Undo")
+  note(tab)
+}
+
 // The foot's count, its share and its bill.
 pub fn totals(tab: BrowserTab) -> List<Text> { tab.texts(css(".reached, .share, .bill")) }
 
@@ -50,16 +61,22 @@ pub fn set_list_price(tab: BrowserTab, ending: Str, price: Str) {
   tab.click("Save")
 }
 
+pub const budget_label = "Most to spend a year, in USD"
+
+pub fn set_budget(tab: BrowserTab, amount: Str) { tab.type(budget_label, amount) }
+
 pub fn retype(tab: BrowserTab, name: Str, typed: Str) {
   tab.click("Price and owner of {name}")
   tab.click("I mistyped this row")
   tab.type("What they really spelled", typed)
 }
 
-pub fn start_survey(tab: BrowserTab, site: Str) {
+// If there's work to lose, this leaves the page asking about it.
+pub fn start_survey(tab: BrowserTab, site: Str, currency: Str? = none) {
   tab.click("More")
   tab.click("New survey…")
   tab.type("Your domain, spelled correctly", site)
+  if currency is some(label) { tab.type("Prices in", label) }
   tab.click("Start")
 }
 

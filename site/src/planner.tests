@@ -4,7 +4,7 @@ import ./person
 with test_tabs
 
 fn suggestion_for(tab: BrowserTab, limit: Str) -> Text {
-  tab.type("Most to spend a year, in USD", limit)
+  person.set_budget(tab, limit)
   tab.texts(css(".suggestion p")).join("")
 }
 
@@ -49,7 +49,7 @@ test "either answer is followed by the number of Part B's names that have no pri
     ("1", "That isn’t enough for any name that has a price."),
     ("10", "Buy flournthyme.com, and reach 41% for $9.50 a year."),
   )
-  tab.type("Most to spend a year, in USD", limit)
+  person.set_budget(tab, limit)
   expect tab.texts(css(".suggestion p")) == [answer, "Not considered: 2 unpriced."]
   for ending in [".com", ".io"] { person.set_list_price(tab, ending, "50") }
   expect tab.texts(css(".suggestion p")) == [answer]

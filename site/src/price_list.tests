@@ -19,7 +19,7 @@ test "a list price is the fee in the rows, in Parts B and C and in the summary" 
   expect fees(tab) == ["$12 list", "$12 list", "$5 list", "Price?"]
   expect person.ranking(tab)
     == ["acme.uk $5 33%", "akme.com $17 67%", "acmy.com $29 83%", "acme.co.uk ? 100%"]
-  tab.type("Most to spend a year, in USD", "17")
+  person.set_budget(tab, "17")
   expect tab.texts(css(".suggestion p"))
     == ["Buy akme.com and acme.uk, and reach 67% for $17 a year.", "Not considered: 1 unpriced."]
   tab.click("Tick only these")

@@ -1,20 +1,11 @@
 // A tab that still shows a survey which another tab has cleared.
-import test_tabs { BrowserTab, css, open_tab, role }
-import ./person { enter, fees, price_list, rows, survey_of_acme }
+import test_tabs { BrowserTab, open_tab, role }
+import ./person { enter, fees, price_list, rows, start_survey, survey_of_acme }
 import ./stored
 
 with test_tabs
 
 const refusal = "That wasn’t recorded, since another tab has started a new survey."
-
-fn start_again(tab: BrowserTab, site: Str, currency: Str) {
-  tab.click("More")
-  tab.click("New survey…")
-  tab.type("Your domain, spelled correctly", site)
-  tab.type("Prices in", currency)
-  tab.click("Start")
-  tab.click("Clear it")
-}
 
 // Returns what `steps` would save in another tab, and leaves this one as it was.
 fn saved_elsewhere(tab: BrowserTab, steps: fn()) -> Text? {
@@ -33,7 +24,8 @@ test "a row's slip doesn't save into a new survey" {
   )
   tab = survey_of_acme(["akme"])
   theirs = saved_elsewhere(tab, () => {
-    start_again(tab, site, currency)
+    start_survey(tab, site, currency: currency)
+    tab.click("Clear it")
     enter(tab, "akme")
     person.set_price(tab, "akme.com", "900")
   })
@@ -50,13 +42,18 @@ test "a list price's slip closes if another tab starts the same name again" {
   (one, other) = (survey_of_acme(["akme"]), open_tab("/"))
   one.click("List price of .com")
   one.type("Price a year, in USD", "99")
-  start_again(other, "acme.com", "US dollars")
+  start_survey(other, "acme.com")
+  other.click("Clear it")
   expect one.count(role(:dialog)) == 0 and price_list(one) == [".com Price?"]
 }
 
 test "a tap on a practice round is refused, and the next goes to the real survey" {
   tab = survey_of_acme(["akme"])
-  theirs = saved_elsewhere(tab, () => start_again(tab, "acme.com", "US dollars"))
+  theirs = saved_elsewhere(tab, () => {
+    start_survey(tab, "acme.com")
+    tab.click("Clear it")
+  })
+
   stored.write(tab, theirs, is_heard: false)
   tab.click("Add a stroke to akme.com")
   expect tab.is_visible(refusal) and rows(tab) == ["acme.com 0"]

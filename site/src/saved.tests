@@ -1,4 +1,5 @@
-import test_tabs { BrowserTab, css, open_tab, role, wait }
+import test_tabs { css, open_tab, role, wait }
+import ./controls { Control, ready_to_press, shown_survey }
 import ./person
 import ./stored { Row, Stored }
 
@@ -39,20 +40,13 @@ test "a tap keeps a stroke that another tab has saved at the same moment" {
 }
 
 test "no other change loses a stroke that another tab has saved at the same moment" {
-  control = each(
-    "Add",
-    "Buy b.com",
-    "Tick only these",
-    "Save",
-    list_save,
-    "Remove this empty row",
-    "Correct it",
-  )
+  others = Control.all.filter(control => control is not :tap | :undo)
+  control = others[each(0..others.size)]
   tab = ready_to_press(control)
   theirs = Stored { ..shown_survey, strokes: ["b.com", "c.com"] }
   stored.write(tab, theirs.text(), is_heard: false)
   expect person.rows(tab).has("c.com 0")
-  press(tab, control)
+  tab.click(control.label)
   tab.reload()
   expect person.rows(tab).has("c.com 1")
 }
@@ -87,7 +81,7 @@ test "names outside ASCII are read back as they were saved" {
 test "a survey of a thousand listeners and forty spellings adds up" {
   tab = open_tab("/")
   stored.write(tab, stored.long_survey(40, 1000, n => n + 1).text())
-  tab.type("Most to spend a year, in USD", "220")
+  person.set_budget(tab, "220")
   tab.click("Tick only these")
   expect person.totals(tab)
     == ["500 of 1,000 listeners", "0% → 50%", "20 ticks catch 500 more for $210 a year."]
@@ -109,65 +103,16 @@ test "a tap in a tab that slept on the sample adds no listener to a real survey"
   expect person.rows(tab) == ["acme.com 1"]
 }
 
-const shown_survey = Stored {
-  rows: [Row { name: "b.com", price: 5 }, Row { name: "c.com" }],
-  strokes: ["b.com"],
-}
-
-// Two slips have a button called Save.
-const list_save = "Save, in the price list"
-
-fn press(tab: BrowserTab, control: Str) { tab.click(control.cut(',').0) }
-
-// Every control that changes `shown_survey`.
-const changing_controls: List<Text> = [
-  "Add a stroke to b.com",
-  "Add",
-  "Undo",
-  "Buy b.com",
-  "Tick only these",
-  "Save",
-  list_save,
-  "Remove this empty row",
-  "Correct it",
-]
-
-fn ready_to_press(control: Str, shown: Stored = shown_survey) -> BrowserTab {
-  tab = open_tab("/")
-  stored.write(tab, shown.text())
-  match control {
-    "Add" => tab.type("New spelling", "d")
-    "Tick only these" => tab.type("Most to spend a year, in USD", "5")
-    "Save" | "Remove this empty row" => {
-      tab.click("Price and owner of c.com")
-      tab.type("Price a year, in USD", "7")
-      tab.click("Owned by someone else")
-    }
-    saved.list_save => {
-      tab.click("List price of .com")
-      tab.type("Price a year, in USD", "7")
-    }
-    "Correct it" => {
-      tab.click("Price and owner of b.com")
-      tab.click("I mistyped this row")
-      tab.type("What they really spelled", "d")
-    }
-    else => {}
-  }
-
-  tab
-}
-
 test "no change that was meant for one survey is made to another" {
   set_time_limit(2m)
-  control = changing_controls[each(0..changing_controls.size)]
+  control = Control.all[each(0..Control.all.size)]
   tab = ready_to_press(control)
   theirs = each(
     Stored { ..shown_survey, site: "z.com" },
     Stored { ..shown_survey, currency: "inr" },
   ).text()
   stored.write(tab, theirs, is_heard: false)
-  press(tab, control)
+  tab.click(control.label)
   expect stored.read(tab) == theirs
   expect tab.is_visible("That wasn’t recorded, since another tab has started a new survey.")
 }
@@ -186,13 +131,13 @@ fn twin_surveys() -> (Stored, Text) {
 
 test "every control changes only the survey that it was shown for, however like it the next is" {
   set_time_limit(2m)
-  control = changing_controls[each(0..changing_controls.size)]
+  control = Control.all[each(0..Control.all.size)]
   (first, second) = twin_surveys()
   tab = ready_to_press(control, shown: first)
   is_heard = each(false, true)
   stored.write(tab, second, is_heard: is_heard)
   if not is_heard {
-    press(tab, control)
+    tab.click(control.label)
     expect tab.is_visible("That wasn’t recorded, since another tab has started a new survey.")
   }
 
@@ -201,7 +146,7 @@ test "every control changes only the survey that it was shown for, however like 
 
 test "a yes clears only the survey that it was asked about, however like it the next is" {
   (first, second) = twin_surveys()
-  tab = ready_to_press("Undo", shown: first)
+  tab = ready_to_press(:undo, shown: first)
   person.start_survey(tab, "other")
   stored.write(tab, second, is_heard: each(false, true))
   tab.click("Clear it")
@@ -229,10 +174,10 @@ test "a survey that can't be read is cleared only after a yes" {
 
 test "no change replaces a survey that can't be read" {
   set_time_limit(2m)
-  control = changing_controls[each(0..changing_controls.size)]
+  control = Control.all[each(0..Control.all.size)]
   tab = ready_to_press(control)
   stored.write(tab, unreadable_survey, is_heard: false)
-  press(tab, control)
+  tab.click(control.label)
   tab.reload()
   for on_sample in ["Add a stroke to flourandtime.com", "Buy flournthyme.com", "Undo"] {
     tab.click(on_sample)
@@ -263,11 +208,11 @@ test "a reload asks first if it would lose strokes that couldn't be saved" {
 
 test "after any change that can't be saved, the foot says so until a save has worked" {
   set_time_limit(2m)
-  control = changing_controls[each(0..changing_controls.size)]
+  control = Control.all[each(0..Control.all.size)]
   tab = ready_to_press(control)
   tab.set_storage_full(true)
-  for pressed in [control, "Add a stroke to a.com"] {
-    press(tab, pressed)
+  for label in [control.label, "Add a stroke to a.com"] {
+    tab.click(label)
     expect tab.has_text(css(".foot"), "isn’t saved")
   }
 

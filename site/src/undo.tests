@@ -1,15 +1,9 @@
 // When Undo takes a row away, and when it leaves one.
 import test_tabs { BrowserTab, css, open_tab }
-import ./person { enter, price_list, rows, survey_of_acme, totals }
+import ./person { enter, price_list, rows, survey_of_acme, totals, undo }
 import ./stored { Row, Stored }
 
 with test_tabs
-
-// Presses Undo, and returns the note at the foot.
-fn undo(tab: BrowserTab) -> Text {
-  tab.click("Undo")
-  tab.texts(css("#entry-note"))[0]
-}
 
 test "Undo takes a typo's row away, from the summary too, and it stays away" {
   tab = survey_of_acme(["acme", "akme", "ackme"])
@@ -152,16 +146,16 @@ test "on a small phone, all of the note about a removed row shows, and Undo stay
 test "Undo's note shows while the field holds text, until that's typed in or added" {
   tab = survey_of_acme(["acme", "akme", "ww.akme.com"])
   expect undo(tab) == "Took a stroke off akme.com, and removed its row"
-  expect rows(tab) == ["acme.com 1"] and tab.count(css("#entry-note.problem")) == 0
+  expect rows(tab) == ["acme.com 1"] and not person.is_note_red(tab)
   expect tab.value("New spelling") == "ww.akme.com"
   tab.click("Add")
-  expect tab.texts(css("#entry-note.problem"))
-    == ["ww.akme.com can’t be registered by itself. It’s part of akme.com."]
+  expect person.note(tab) == "ww.akme.com can’t be registered by itself. It’s part of akme.com."
+  expect person.is_note_red(tab)
 
   tab.type("New spelling", "ackme")
   expect undo(tab) == "Took a stroke off acme.com" and rows(tab) == ["acme.com 0"]
   tab.type("New spelling", "ackmee")
-  expect tab.texts(css("#entry-note")) == ["Starts a row for ackmee.com"]
+  expect person.note(tab) == "Starts a row for ackmee.com"
 }
 
 type Step = type_known | type_new | type_unreadable | type_under_another | erase | add | tap | undo
@@ -190,5 +184,5 @@ test "whatever was done at the foot before it, Undo says what it took, and leave
   changed = before.first_where(row => not after.has(row)) else panic("Undo took nothing")
   removal = if after.size < before.size { ", and removed its row" } else { "" }
   expect note == "Took a stroke off {changed.cut(' ').0}{removal}"
-  expect tab.count(css("#entry-note.problem")) == 0 and tab.value("New spelling") == text
+  expect not person.is_note_red(tab) and tab.value("New spelling") == text
 }

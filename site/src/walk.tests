@@ -183,7 +183,7 @@ fn make(tab: BrowserTab, move: Move, form: Model) {
       tab.click("Correct it")
     }
     :remove(name) => click_in_slip(tab, name, ["Remove this empty row"])
-    :budget(cents) => tab.type("Most to spend a year, in USD", amount(cents))
+    :budget(cents) => person.set_budget(tab, amount(cents))
     :take_suggestion => tab.click("Tick only these")
     :reload => tab.reload()
   }
