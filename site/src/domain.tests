@@ -35,13 +35,13 @@ test "different names stay apart" {
   expect parse(typed, "com") == :name(typed)
 }
 
-test "capitals outside ASCII share a row too" {
+test "capitals outside ASCII share a row with their small letters" {
   expect parse(each("CAFÉ", "café", "CAFE\u{301}"), "fr") == named("café.fr")
   expect parse("ΟΔΟΣ", "gr") == parse("οδος", "gr")
 }
 
 // Unicode pairs i with I, which leaves out Turkish's İ and ı.
-test "every other letter in Unicode shares a row with its capital" {
+test "every letter that Unicode pairs with a capital shares a row with it" {
   for code in unicode.case_pairs() {
     letter = Char(u32(code))
     (small, capital) = (unicode.lower_char(letter), unicode.upper_char(letter))
@@ -120,7 +120,7 @@ test "a site can have two parts, or three if the last two are short" {
   expect parse_site("WWW.{name}.") == named(name)
 }
 
-test "any other name is refused as part of its parent" {
+test "a site that can't be registered by itself is refused as part of its parent" {
   (name, owner) = each(
     ("shop.acme.com", "acme.com"),
     ("ww.acme.io", "acme.io"),
@@ -135,7 +135,7 @@ test "any other name is refused as part of its parent" {
   expect problem.message() == "{name} can’t be registered by itself. It’s part of {owner}."
 }
 
-test "the other refusals come before that one" {
+test "a malformed site is refused as malformed, even if it's also under another name" {
   expect parse_site("a..b.com") == :refused(:stray_dot)
   expect parse_site("a.b-.com") == :refused(:stray_hyphen)
   expect parse_site("a.b&c.com") == :refused(:bad_character('&'))

@@ -18,7 +18,7 @@ test "a site in its xn-- form is refused, and nothing is cleared" with test_tabs
   expect stored.read(tab) == before
 }
 
-test "so is a spelling or a correction, and Part C never offers the site" with test_tabs {
+test "an xn-- spelling or correction is refused, so Part C never offers the site" with test_tabs {
   tab = open_tab("/")
   start_survey(tab, "müller.de")
   for typed in ["müller", "müller", "mueller"] { enter(tab, typed) }
@@ -87,7 +87,7 @@ test "any part that begins with xn-- is refused, however it's typed" {
   }
 }
 
-test "xn-- anywhere else is left alone" {
+test "a name is accepted if its xn-- is only inside a part or in a path" {
   typed = each("xn-a.de", "axn--b.de", "a-xn--b.de", "xn.de", "acme.de/xn--a", "acme.de/a.xn--b")
   expect domain.parse_site(typed) is :name(_)
     and Stored { site: "acme.com" }.survey().parse(typed) is :name(_)

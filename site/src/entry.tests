@@ -35,22 +35,6 @@ test "a spelling that can't be a domain stays in the field, uncounted, until it'
   expect person.note(tab) == "Starts a row for flour-thyme.com"
 }
 
-test "Undo takes strokes off newest first, even after a reload, until there are none" {
-  tab = open_tab("/")
-  tab.click("Add a stroke to flowerandtime.com")
-  enter(tab, "floor")
-  tab.reload()
-  tab.click("Undo")
-  expect person.note(tab) == "Took a stroke off floor.com, and removed its row"
-  expect person.rows(tab)[1] == "flowerandtime.com 8" and person.rows(tab).size == 5
-  tab.click("Undo")
-  expect person.rows(tab)[1] == "flowerandtime.com 7"
-  for _ in 0..30 { tab.click("Undo") }
-  expect tab.is_disabled("Undo") and tab.count(css(".five")) == 0
-  tab.click("Add a stroke to flourandtime.com")
-  expect person.note(tab) == "Listener 1 spelled flourandtime.com"
-}
-
 test "on a phone, a new row comes into view above the foot, and the keyboard goes away" {
   tab = open_blank_tab()
   tab.add_touch_screen()

@@ -11,7 +11,7 @@ const shop_survey = `{"survey":{"site":"shop.acme.com",`
   + `"strokes":["shop.acme.com","shop.acme.com","akme.acme.com"]},`
   + `"currency":"usd","is_sample":false}`
 
-test "an older survey opens and works as it did, but gets no more such rows" with test_tabs {
+test "an older survey works as it did, but gets no new row under another name" with test_tabs {
   tab = stored.open(shop_survey)
   expect person.totals(tab)[0] == "3 of 3 listeners"
   tab.click("Add a stroke to akme.acme.com")

@@ -38,7 +38,7 @@ test "the suggestion follows the strokes as they're undone" {
   expect tab.count(css(".suggestion")) == 0
 }
 
-test "either answer is followed by the number of Part B's names that have no price" {
+test "a budget's answer is followed by the number of Part B's names that have no price" {
   tab = open_tab("/")
   for spelling in ["floor", "flour.io", "undone"] { person.enter(tab, spelling) }
 

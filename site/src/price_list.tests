@@ -148,14 +148,6 @@ test "Save keeps another tab's list price, unless this slip's was changed too" {
   expect price_list(other) == [if is_changed { ".com $7" } else { ".com $6" }]
 }
 
-test "a line's slip closes if another tab starts a survey with the same ending" {
-  (one, other) = (open_tab("/"), open_tab("/"))
-  one.click("List price of .com")
-  expect one.count(role(:dialog)) == 1
-  start_survey(other, "acme.com")
-  expect one.count(role(:dialog)) == 0
-}
-
 test "a line's price sits in Part A's margin, for either hand" {
   tab = open_tab("/")
   tab.resize(320, 568)

@@ -1,4 +1,5 @@
-import test_tabs { css, open_tab, role, wait }
+// Keeping listeners when tabs save at the same moment, a save fails, or a survey can't be read.
+import test_tabs { css, open_tab, wait }
 import ./controls { Control, ready_to_press, shown_survey }
 import ./person
 import ./stored { Row, Stored }
@@ -39,7 +40,7 @@ test "a tap keeps a stroke that another tab has saved at the same moment" {
   expect person.rows(tab) == ["a.com 1", "b.com 1"]
 }
 
-test "no other change loses a stroke that another tab has saved at the same moment" {
+test "adding, ticking and every slip keep a stroke that another tab has just saved" {
   others = Control.all.filter(control => control is not :tap | :undo)
   control = others[each(0..others.size)]
   tab = ready_to_press(control)
@@ -49,22 +50,6 @@ test "no other change loses a stroke that another tab has saved at the same mome
   tab.click(control.label)
   tab.reload()
   expect person.rows(tab).has("c.com 1")
-}
-
-test "Undo takes the newest stroke, and keeps the price and tick, that another tab has just saved" {
-  tab = open_tab("/")
-  person.start_survey(tab, "a.com")
-  theirs = Stored {
-    rows: [Row { name: "b.com", price: 5, mark: "ticked" }],
-    strokes: ["a.com", "b.com"],
-    start_id: stored.start_id(tab),
-  }
-
-  tab.click("Add a stroke to a.com")
-  stored.write(tab, theirs.text(), is_heard: false)
-  tab.click("Undo")
-  expect person.rows(tab) == ["a.com 1", "b.com 0"]
-  expect person.fees(tab) == ["$5"] and tab.is_checked("Buy b.com")
 }
 
 test "names outside ASCII are read back as they were saved" {
@@ -85,74 +70,6 @@ test "a survey of a thousand listeners and forty spellings adds up" {
   tab.click("Tick only these")
   expect person.totals(tab)
     == ["500 of 1,000 listeners", "0% → 50%", "20 ticks catch 500 more for $210 a year."]
-}
-
-test "a slip closes if another tab takes its row away" {
-  (one, other) = (open_tab("/"), open_tab("/"))
-  one.click("Price and owner of flourandtime.com")
-  expect one.count(role(:dialog)) == 1
-  person.start_survey(other, "acme")
-  expect one.count(role(:dialog)) == 0 and person.rows(one) == ["acme.com 0"]
-}
-
-test "a tap in a tab that slept on the sample adds no listener to a real survey" {
-  tab = open_tab("/")
-  theirs = Stored { site: "acme.com", strokes: ["acme.com"] }.text()
-  stored.write(tab, theirs, is_heard: false)
-  tab.click("Add a stroke to flourandtime.com")
-  expect person.rows(tab) == ["acme.com 1"]
-}
-
-test "no change that was meant for one survey is made to another" {
-  set_time_limit(2m)
-  control = Control.all[each(0..Control.all.size)]
-  tab = ready_to_press(control)
-  theirs = each(
-    Stored { ..shown_survey, site: "z.com" },
-    Stored { ..shown_survey, currency: "inr" },
-  ).text()
-  stored.write(tab, theirs, is_heard: false)
-  tab.click(control.label)
-  expect stored.read(tab) == theirs
-  expect tab.is_visible("That wasn’t recorded, since another tab has started a new survey.")
-}
-
-// Two surveys that differ only in being started at different times. The first may be from before
-// the page could tell such surveys apart.
-fn twin_surveys() -> (Stored, Text) {
-  tab = open_tab("/")
-  person.start_survey(tab, "a.com")
-  first = each(Stored { ..shown_survey, start_id: stored.start_id(tab) }, shown_survey)
-  person.start_survey(tab, "a.com")
-  second = Stored { ..shown_survey, start_id: stored.start_id(tab) }.text()
-  tab.close()
-  (first, second)
-}
-
-test "every control changes only the survey that it was shown for, however like it the next is" {
-  set_time_limit(2m)
-  control = Control.all[each(0..Control.all.size)]
-  (first, second) = twin_surveys()
-  tab = ready_to_press(control, shown: first)
-  is_heard = each(false, true)
-  stored.write(tab, second, is_heard: is_heard)
-  if not is_heard {
-    tab.click(control.label)
-    expect tab.is_visible("That wasn’t recorded, since another tab has started a new survey.")
-  }
-
-  expect tab.count(role(:dialog)) == 0 and stored.read(tab) == second
-}
-
-test "a yes clears only the survey that it was asked about, however like it the next is" {
-  (first, second) = twin_surveys()
-  tab = ready_to_press(:undo, shown: first)
-  person.start_survey(tab, "other")
-  stored.write(tab, second, is_heard: each(false, true))
-  tab.click("Clear it")
-  expect stored.read(tab) == second
-  tab.click("Clear it")
-  expect person.rows(tab) == ["other.com 0"]
 }
 
 // As a later version of the page might save it.

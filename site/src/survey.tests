@@ -110,7 +110,7 @@ test "every short spelling in a to z, digits and hyphens reads as itself and the
   }
 }
 
-test "no run of one such character is shortened, however long" {
+test "no run of one letter, digit or hyphen is shortened, however long" {
   survey = tallied([])
   for character in plain_characters.chars {
     for length in 1..=62 {
@@ -119,7 +119,7 @@ test "no run of one such character is shortened, however long" {
   }
 }
 
-test "any such spelling reads as itself, even if it looks like an address" (picks: List<u8>) {
+test "a plain spelling reads as itself, even if it looks like an address" (picks: List<u8>) {
   pieces = plain_characters.char_list().map(character => "{character}")
     + ["www", "www-", "http", "https", "dot", "com", "-com", "uk", "acme", "--", "xn--"]
   typed = picks.map(pick => pieces[Int(pick) % pieces.size]).join("")

@@ -1,9 +1,24 @@
-// When Undo takes a row away, and when it leaves one.
+// Which stroke Undo takes, when it takes a row away, and what it says.
 import test_tabs { BrowserTab, css, open_tab }
 import ./person { enter, price_list, rows, survey_of_acme, totals, undo }
 import ./stored { Row, Stored }
 
 with test_tabs
+
+test "Undo takes strokes off newest first, even after a reload, until there are none" {
+  tab = open_tab("/")
+  tab.click("Add a stroke to flowerandtime.com")
+  enter(tab, "floor")
+  tab.reload()
+  expect undo(tab) == "Took a stroke off floor.com, and removed its row"
+  expect rows(tab)[1] == "flowerandtime.com 8" and rows(tab).size == 5
+  tab.click("Undo")
+  expect rows(tab)[1] == "flowerandtime.com 7"
+  for _ in 0..30 { tab.click("Undo") }
+  expect tab.is_disabled("Undo") and tab.count(css(".five")) == 0
+  tab.click("Add a stroke to flourandtime.com")
+  expect person.note(tab) == "Listener 1 spelled flourandtime.com"
+}
 
 test "Undo takes a typo's row away, from the summary too, and it stays away" {
   tab = survey_of_acme(["acme", "akme", "ackme"])
@@ -99,6 +114,22 @@ test "a row's own price, tick or owner keeps it, until that's cleared" {
   tab.click("Add a stroke to akme.com")
   expect undo(tab) == "Took a stroke off akme.com, and removed its row"
   expect rows(tab) == ["acme.com 0"]
+}
+
+test "Undo takes the newest stroke, and keeps the price and tick, that another tab has just saved" {
+  tab = open_tab("/")
+  person.start_survey(tab, "a.com")
+  theirs = Stored {
+    rows: [Row { name: "b.com", price: 5, mark: "ticked" }],
+    strokes: ["a.com", "b.com"],
+    start_id: stored.start_id(tab),
+  }
+
+  tab.click("Add a stroke to a.com")
+  stored.write(tab, theirs.text(), is_heard: false)
+  tab.click("Undo")
+  expect rows(tab) == ["a.com 1", "b.com 0"]
+  expect person.fees(tab) == ["$5"] and tab.is_checked("Buy b.com")
 }
 
 test "Undo keeps a row that another tab has just priced, ticked or given a stroke" {
