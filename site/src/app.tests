@@ -3,6 +3,24 @@ import ./person
 
 with test_tabs
 
+test "README.md's example goes from a blank form to a decision" {
+  tab = person.survey_of_acme(["acme", "akme", "acmy", "acme.co"])
+  for _ in 0..4 { tab.click("Add a stroke to acme.com") }
+  for _ in 0..2 { tab.click("Add a stroke to akme.com") }
+  expect person.totals(tab)[..2] == ["5 of 10 listeners", "50%"]
+
+  person.set_list_price(tab, ".com", "12")
+  person.set_list_price(tab, ".co", "30")
+  expect person.ranking(tab) == ["akme.com $12 80%", "acmy.com $24 90%", "acme.co $54 100%"]
+
+  person.set_budget(tab, "25")
+  expect tab.texts(css(".suggestion p"))
+    == ["Buy akme.com and acmy.com, and reach 90% for $24 a year."]
+  tab.click("Tick only these")
+  expect person.totals(tab)
+    == ["9 of 10 listeners", "50% → 90%", "2 ticks catch 4 more for $24 a year."]
+}
+
 fn is_left_of(tab: BrowserTab, one: Str, other: Str) -> Bool {
   tab.bounding_box(one).x < tab.bounding_box(other).x
 }

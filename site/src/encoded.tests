@@ -98,3 +98,23 @@ test "a spelling with no ending still gets an older site's, even in the xn-- for
   :name(name) = survey.parse("akme") else panic("it was refused")
   expect name == "akme.xn--p1ai" and survey.add_stroke(name)
 }
+
+test "an older site's xn-- ending can be typed only for a name that has a row" with test_tabs {
+  tab = stored.open(Stored { site: "acme.xn--p1ai" }.text())
+  enter(tab, "akme.xn--p1ai")
+  expect_refused(tab, "New spelling", "akme.xn--p1ai")
+  for typed in ["akme", "akme.xn--p1ai", "xn--akme"] { enter(tab, typed) }
+  expect_refused(tab, "New spelling", "xn--akme")
+  expect rows(tab) == ["acme.xn--p1ai 0", "akme.xn--p1ai 2"]
+  person.retype(tab, "akme.xn--p1ai", "acmy")
+  tab.click("Correct it")
+  expect rows(tab) == ["acme.xn--p1ai 0", "acmy.xn--p1ai 2"]
+}
+
+test "a tap on a removed row that's also under another name gets the xn-- refusal" with test_tabs {
+  blank = Stored { site: "acme.xn--p1ai" }
+  tab = stored.open(Stored { ..blank, rows: [Row { name: "ww.akme.xn--p1ai" }] }.text())
+  stored.write(tab, blank.text(), is_heard: false)
+  tab.click("Add a stroke to ww.akme.xn--p1ai")
+  expect tab.is_visible(refusal) and rows(tab) == ["acme.xn--p1ai 0"]
+}

@@ -19,6 +19,17 @@ test "the sample gives way to a blank form, with its own ending and currency" {
   expect person.fees(tab) == ["£8"]
 }
 
+test "a new survey keeps the last one's currency and hand" {
+  tab = stored.open(stored.every_mark)
+  for control in ["More", "Left-handed"] { tab.click(control) }
+  tab.press("escape")
+  start_survey(tab, "other.com")
+  tab.click("Clear it")
+  tab.reload()
+  person.set_list_price(tab, ".com", "7")
+  expect tab.count(css(".left-handed")) == 1 and person.price_list(tab) == [".com €7"]
+}
+
 test "a survey needs a name" {
   tab = open_tab("/")
   start_survey(tab, " ")

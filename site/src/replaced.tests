@@ -139,3 +139,10 @@ test "a yes clears only the survey that it was asked about, however like it the 
   tab.click("Clear it")
   expect rows(tab) == ["other.com 0"]
 }
+
+test "a spelling that was meant for a replaced survey doesn't stay in the field" {
+  tab = ready_to_press(:add)
+  stored.write(tab, Stored { site: "z.com" }.text(), is_heard: false)
+  tab.click("Add")
+  expect tab.is_visible(refusal) and tab.value("New spelling") == ""
+}

@@ -1,5 +1,6 @@
 import test_tabs { BrowserTab, css, open_tab }
 import ./person
+import ./stored
 
 with test_tabs
 
@@ -40,4 +41,17 @@ test "a row shows where its spelling goes wrong" {
   tab = open_tab("/")
   expect tab.texts(css("li:nth-child(2) .wrong")) == ["w", "e", "i"]
   expect tab.count(css("li:nth-child(5) .gap")) == 2
+}
+
+test "a screen reader is told each fee, and whether it's from the list" {
+  tab = stored.open(stored.every_mark)
+  buttons = ["akme", "acmy", "acne", "ackme"].map(stem => "Price and owner of {stem}.com")
+    + ["List price of .com"]
+  expect descriptions(tab, buttons) == ["€0", "Ours", "Taken", "€9.50, list price", "€9.50"]
+  person.set_list_price(tab, ".com", "")
+  expect descriptions(tab, buttons) == ["€0", "Ours", "Taken", "Price?", "Price?"]
+}
+
+fn descriptions(tab: BrowserTab, buttons: [Text]) -> List<Text> {
+  buttons.filter_map(button => tab.attribute(button, "aria-description"))
 }

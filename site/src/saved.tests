@@ -149,3 +149,14 @@ test "refused taps say so, without filling the screen" {
   wait(1s)
   expect tab.count(css(".toast")) == 3
 }
+
+test "a survey with every mark opens, and is saved again in the very same words" {
+  tab = stored.open(stored.every_mark)
+  expect person.fees(tab) == ["€0", "Ours", "Taken", "€9.50 list"]
+  expect person.totals(tab)
+    == ["2 of 4 listeners", "25% → 50%", "1 tick catches 1 more for €0 a year."]
+  tab.click("Add a stroke to acme.com")
+  expect stored.read(tab) != stored.every_mark
+  tab.click("Undo")
+  expect stored.read(tab) == stored.every_mark
+}

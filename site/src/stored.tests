@@ -20,6 +20,13 @@ pub fn open(text: Str) -> BrowserTab {
   tab
 }
 
+// As the page writes it, with a row for each mark.
+pub const every_mark = `{"survey":{"site":"acme.com","variants":{`
+  + `"akme.com":{"price":0.00,"mark":"ticked"},"acmy.com":{"mark":"ours"},`
+  + `"acne.com":{"price":5.00,"mark":"taken"},"ackme.com":{"mark":"open"}},`
+  + `"strokes":["akme.com","acmy.com","acne.com","ackme.com"],"list_prices":{"com":9.50}},`
+  + `"currency":"eur","is_sample":false,"start_id":"a"}`
+
 pub fn start_id(tab: BrowserTab) -> Text {
   sheet = json.try_decode<SheetJson>(read(tab) else "")
   sheet?.start_id else panic("no survey has been started")

@@ -1,4 +1,4 @@
-// Which stroke Undo takes, when it takes a row away, and what it says.
+// Which stroke Undo takes, when it takes a row away, and what it then says.
 import test_tabs { BrowserTab, css, open_tab }
 import ./person { enter, price_list, rows, survey_of_acme, totals, undo }
 import ./stored { Row, Stored }
