@@ -25,7 +25,7 @@ test "the best value isn't always in the best basket" {
   expect best_basket(offers, 0.99).offers.is_empty()
 }
 
-test "no choice catches more than the best basket, or as many for less" (drawn: List<(u8, u8?)>, cents: u16) {
+test "no choice of names beats the best basket" (drawn: List<(u8, u8?)>, cents: u16) {
   offers = drawn[..min(drawn.size, 10)].map(
     ((count, price)) => offer_of(count % 6 + 1, price.map(units => u16(units)))
   )

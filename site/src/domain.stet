@@ -1,4 +1,5 @@
-// Turns what was typed into the one name that its row goes by.
+// Turns what was typed into the one name that its row goes by. admission.stet says which of those
+// names may start a row.
 import unicode
 
 // These limits are the Domain Name System's.
@@ -17,11 +18,8 @@ pub fn is_domain(name: Str) -> Bool {
     and find_problem(name) is none
 }
 
-// A name that a registrar sells by itself, in its own letters. An older survey may have others.
-pub type Registrable = Domain where is_registrable(it) and not is_encoded(it)
-
 // This goes by the name's shape, so that it needs no list of the world's endings.
-pub fn is_registrable(name: Str) -> Bool {
+pub fn has_registrable_shape(name: Str) -> Bool {
   match name.split('.').list() {
     [_, _] => true
     [_, middle, last] => middle.char_count() <= 3 and last.char_count() == 2
@@ -29,15 +27,10 @@ pub fn is_registrable(name: Str) -> Bool {
   }
 }
 
-// Whether any part is in the xn-- form, which is a second way to write a name such as müller.de.
-pub fn is_encoded(name: Str) -> Bool {
-  name.split('.').list().any(part => part.starts_with("xn--"))
-}
-
 // The name that has to be registered to own this one, which may be the name itself.
 pub fn parent(name: Str) -> Text {
   last_three = last_parts(name, 3)
-  if is_registrable(last_three) { last_three } else { last_parts(name, 2) }
+  if has_registrable_shape(last_three) { last_three } else { last_parts(name, 2) }
 }
 
 fn last_parts(name: Str, count: Size) -> Text {
@@ -69,11 +62,6 @@ pub fn Problem.message(self) -> Text {
   }
 }
 
-// What's wrong with a domain that isn't Registrable.
-pub fn objection(name: Str) -> Problem {
-  if is_encoded(name) { :encoded } else { :under_another(name) }
-}
-
 pub type Reading = name(Domain) | refused(Problem)
 
 // A name that's typed with no ending gets `usual_ending`, such as "com".
@@ -88,17 +76,6 @@ pub fn parse(typed: Str, usual_ending: Str) -> Reading {
 
 // The name as it was typed, once it's tidied. It may have no ending.
 pub fn bare_name(typed: Str) -> Text { tidy(without_lead(typed.lower_ascii())) }
-
-// Reads the name for a new survey.
-pub fn parse_site(typed: Str) -> Reading {
-  claim if result is :name(name) { is_registrable(name) and not is_encoded(name) }
-
-  if is_encoded(bare_name(typed)) { return :refused(:encoded) }
-  match parse(typed, "com") {
-    :name(name) if Registrable.of(name) is none => :refused(objection(name))
-    reading => reading
-  }
-}
 
 pub proof fn capitals_share_a_row(one: Str, other: Str, usual_ending: Str) {
   require one.lower_ascii() == other.lower_ascii()

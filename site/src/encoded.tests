@@ -1,6 +1,6 @@
 // Names in their xn-- form, which is how a browser's address may give one such as müller.de.
 import test_tabs { BrowserTab, open_tab }
-import ./domain
+import ./admission
 import ./person { enter, rows, start_survey }
 import ./stored { Row, Stored }
 
@@ -81,7 +81,7 @@ test "any part that begins with xn-- is refused, however it's typed" {
   lead = each("", "www.", "https://", "acme.", "shop.acme.")
   typed =
     lead + each("xn--", "XN--", "xN --", "ｘｎ－－") + each("", "p1ai", "a.de", "a.co.uk/b", "a&b")
-  expect domain.parse_site(typed) == :refused(:encoded)
+  expect admission.parse_site(typed) == :refused(:encoded)
   for site in ["acme.com", "xn--mller-kva.de", "akme.xn--p1ai"] {
     expect Stored { site }.survey().parse(typed) == :refused(:encoded)
   }
@@ -89,14 +89,14 @@ test "any part that begins with xn-- is refused, however it's typed" {
 
 test "a name is accepted if its xn-- is only inside a part or in a path" {
   typed = each("xn-a.de", "axn--b.de", "a-xn--b.de", "xn.de", "acme.de/xn--a", "acme.de/a.xn--b")
-  expect domain.parse_site(typed) is :name(_)
+  expect admission.parse_site(typed) is :name(_)
     and Stored { site: "acme.com" }.survey().parse(typed) is :name(_)
 }
 
 test "a spelling with no ending still gets an older site's, even in the xn-- form" {
   var survey = Stored { site: "acme.xn--p1ai" }.survey()
   :name(name) = survey.parse("akme") else panic("it was refused")
-  expect name == "akme.xn--p1ai" and survey.add_stroke(name)
+  expect name == "akme.xn--p1ai" and survey.add_stroke(name) is none
 }
 
 test "an older site's xn-- ending can be typed only for a name that has a row" with test_tabs {

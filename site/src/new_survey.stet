@@ -1,5 +1,6 @@
 // The slip that starts a blank form for another name.
 import widgets/dialog
+import ./admission
 import ./currency { Currency }
 import ./domain
 import ./name_field { NameField }
@@ -21,7 +22,7 @@ view NameForm() {
   var typed = ""
   var prices_in = saved.currency
   var problem: domain.Problem? = none
-  live reading = domain.parse_site(@typed)
+  live reading = admission.parse_site(@typed)
 
   action start() {
     skip if running

@@ -3,8 +3,9 @@ import page
 import router
 import storage
 import widgets/toasts
+import ./admission { Registrable }
 import ./currency { Currency }
-import ./domain { Domain, Registrable }
+import ./domain { Domain }
 import ./reach { Bill, Reach }
 import ./sample
 import ./sheet { Sheet }
@@ -119,8 +120,8 @@ fn change<R: Owned>(make_change: pure fn(edit Survey) -> R) -> ignorable R? {
 
 // Returns false if the name can't start a row, and another tab has removed the one that it had.
 pub fn add_stroke(name: Domain) -> ignorable Bool {
-  if change(survey => survey.add_stroke(name)) == false {
-    toasts.show(domain.objection(name).message(), kind: :error)
+  if change(survey => survey.add_stroke(name)) is some(some(problem)) {
+    toasts.show(problem.message(), kind: :error)
     return false
   }
 

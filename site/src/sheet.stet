@@ -1,7 +1,7 @@
 // A survey as it's saved, and the rules for replacing it.
 import json { Json }
+import ./admission { Registrable }
 import ./currency { Currency }
-import ./domain { Registrable }
 import ./survey { Survey }
 
 pub data Sheet {

@@ -1,6 +1,7 @@
 // The filled-in form: what each listener spelled, and what's known about each misspelling.
 import json { Json }
-import ./domain { Domain, Registrable, is_domain, is_encoded, is_registrable }
+import ./admission { Registrable, is_encoded }
+import ./domain { Domain, Problem, has_registrable_shape, is_domain }
 
 pub type Money = Decimal(2)
 pub type Price = Money where 0 <= it <= 1_000_000
@@ -35,7 +36,7 @@ pub type Survey {
   // An older survey may have names that can't be registered, but no change adds one.
   claim every method {
     @site == old @site
-      and every name, _ in @variants { (old @variants).has(name) or is_registrable(name) }
+      and every name, _ in @variants { (old @variants).has(name) or has_registrable_shape(name) }
   }
   // Nor does one add a name in its xn-- form, which could be the site or another row over again.
   claim every method {
@@ -48,7 +49,7 @@ pub type Survey {
 pub Survey is Json
 
 pub fn Survey.new(site: Registrable) -> Survey {
-  claim is_registrable(result.site) and not is_encoded(result.site)
+  claim has_registrable_shape(result.site) and not is_encoded(result.site)
 
   Survey { site, variants: Map(), strokes: [] }
 }
@@ -56,27 +57,16 @@ pub fn Survey.new(site: Registrable) -> Survey {
 // A spelling that's typed with no ending has the site's, or its parent's if it's under another.
 fn usual_ending(site: Str) -> Text { domain.ending(domain.parent(site)) }
 
-// An older site's ending may be in the xn-- form, and a spelling with no ending still gets it.
-fn adds_encoded_part(name: Str, site: Str) -> Bool {
-  is_encoded(name) and is_encoded(name.trim_suffix(".{usual_ending(site)}"))
-}
-
 pub fn Survey.parse(self, typed: Str) -> domain.Reading {
   claim if result is :name(name) { @has_row(name) or can_start_row(name, @site) }
 
-  match domain.parse(typed, usual_ending(@site)) {
-    :name(name) if @has_row(name) => :name(name)
-    _ if is_encoded(domain.bare_name(typed)) => :refused(:encoded)
-    :name(name) if not can_start_row(name, @site) => :refused(domain.objection(name))
-    reading => reading
-  }
+  admission.parse(typed, usual_ending(@site), name => @has_row(name))
 }
 
-fn can_start_row(name: Str, site: Str) -> Bool {
-  is_registrable(name) and not adds_encoded_part(name, site)
+// Why a listener can't be counted under this name, or none if they can.
+fn Survey.objection(self, name: Str) -> Problem? {
+  if @has_row(name) { none } else { admission.objection(name, usual_ending(@site)) }
 }
-
-fn Survey.can_count(self, name: Str) -> Bool { @has_row(name) or can_start_row(name, @site) }
 
 pub fn Survey.has_row(self, name: Str) -> Bool {
   claim result == ([@site] + @variants.keys()).has(name)
@@ -115,23 +105,23 @@ pub fn Survey.fee(self, name: Str) -> Price? {
   if @variants.get(name)?.price is some(own) { own } else { @list_price(name) }
 }
 
-// Counts one more listener, and starts a row if the spelling is new. Returns false if it's new and
-// can't have one.
-pub fn Survey.add_stroke(edit self, name: Domain) -> ignorable Bool {
-  claim result == (old @has_row(name) or can_start_row(name, @site))
-  claim if not result { identical(self, old self) }
-  claim if result { @site == old @site and @strokes == old @strokes + [name] }
-  claim if result { @variants.keys() == names_with(old self, name) }
+// Counts one more listener, and starts a row if the spelling is new. If it can't have one, this
+// returns the reason.
+pub fn Survey.add_stroke(edit self, name: Domain) -> ignorable Problem? {
+  claim (result is none) == (old @has_row(name) or can_start_row(name, @site))
+  claim if result is not none { identical(self, old self) }
+  claim if result is none { @site == old @site and @strokes == old @strokes + [name] }
+  claim if result is none { @variants.keys() == names_with(old self, name) }
   claim every known, variant in old @variants { @variants.get(known) == variant }
   claim every known, variant in @variants {
     (old @variants).has(known)
       or (known == name and variant == Variant { price: none, mark: :open })
   }
 
-  if not @can_count(name) { return false }
+  if @objection(name) is some(problem) { return problem }
   if name != @site and not @variants.has(name) { @variants[name] = Variant {} }
   @strokes.push(name)
-  true
+  none
 }
 
 pub data Undone { name: Text, is_row_removed: Bool }
@@ -262,7 +252,7 @@ pub fn Survey.respell(edit self, mistyped: Str, meant: Domain) {
 
   claim every name, variant in old @variants { name == mistyped or @variants.get(name) == variant }
 
-  if not @variants.has(mistyped) or mistyped == meant or not @can_count(meant) { return }
+  if not @variants.has(mistyped) or mistyped == meant or @objection(meant) is not none { return }
   if not @has_row(meant) { @variants[meant] = Variant {} }
   @strokes = @strokes.map(stroke => if stroke == mistyped { meant } else { stroke })
   @remove_if_empty(mistyped)
@@ -279,6 +269,15 @@ pub fn Survey.remove_if_empty(edit self, name: Str) {
   }
 
   if @count(name) == 0 { @variants.retain((other, _) => other != name) }
+}
+
+// The claims' own wording of the rule that `admission.objection` carries out.
+spec fn can_start_row(name: Str, site: Str) -> Bool {
+  has_registrable_shape(name) and not adds_encoded_part(name, site)
+}
+
+spec fn adds_encoded_part(name: Str, site: Str) -> Bool {
+  is_encoded(name) and is_encoded(name.trim_suffix(".{usual_ending(site)}"))
 }
 
 // The misspellings in their order once `name` has a row, which goes last if it's new.
@@ -307,7 +306,7 @@ pub proof fn a_row_is_found_with_capitals_or_www(survey: Survey, row: Domain, ty
     survey.parse(typed) == :name(row)
   } else if is_encoded(row) {
     survey.parse(typed) == :refused(:encoded)
-  } else if is_registrable(row) {
+  } else if has_registrable_shape(row) {
     survey.parse(typed) == :name(row)
   } else {
     survey.parse(typed) == :refused(:under_another(row))
@@ -325,7 +324,7 @@ pub proof fn plain_spellings_never_share_a_row(survey: Survey, one: Str, other: 
 
 // This is here for its claim. The rows, the price list and the totals all come from the survey.
 pub fn added_and_undone(survey: Survey, name: Domain) -> Survey {
-  require not survey.has_row(name) and can_start_row(name, survey.site)
+  proved require not survey.has_row(name) and can_start_row(name, survey.site)
   claim result == survey and result.variants.keys() == survey.variants.keys()
 
   var changed = survey
