@@ -31,7 +31,7 @@ view Page() {
 view Form() {
   <div class="parts">
     // A new survey may have the same rows and lines, so the key closes any slip for the last one.
-    <div key={saved.heading}><Masthead/><Rows/><PriceList/></div>
+    <div key={saved.identity}><Masthead/><Rows/><PriceList/></div>
     <div class="findings"><Verdict/><Planner/></div>
   </div>
   <footer class="foot">

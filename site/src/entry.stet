@@ -1,39 +1,26 @@
 // The controls under the thumb: a field for a new spelling, and Undo.
 import icons { Icon }
-import ./domain
 import ./menu { MoreMenu }
 import ./name_field { NameField }
+import ./note { Note }
 import ./saved
-import ./survey { Undone }
 
 pub view Entry() {
   var typed = ""
-
-  // Half a name is often not a name yet, so a problem shows only after Add has been pressed.
-  var problem: domain.Problem? = none
   live reading = saved.form.parse(@typed)
 
-  // Undo's note gives way to a name in the field only if that has been typed in or added since.
-  var is_undo_latest = false
-  live undone = if @is_undo_latest or @reading is :refused(_) { saved.undone } else { none }
-
   fn undo() {
-    saved.undo()
-    @problem = none
-    @is_undo_latest = true
-  }
-
-  fn forget_last_press() {
-    @problem = none
-    @is_undo_latest = false
+    undone = saved.undo()
+    note.follow(:undo(undone))
   }
 
   fn add() {
-    forget_last_press()
     match copy @reading {
-      :refused(found) => @problem = found
+      :refused(problem) => note.follow(:refused_add(problem))
       :name(name) => {
-        if not saved.add_stroke(name) { return }
+        is_counted = saved.add_stroke(name)
+        note.follow(:add)
+        if not is_counted { return }
         @typed = ""
         show_latest_row()
       }
@@ -41,15 +28,7 @@ pub view Entry() {
   }
 
   <div class="entry">
-    <p
-      id="entry-note"
-      class="note"
-      role="status"
-      class.problem={@problem is not none}
-      class.removal={@undone?.is_row_removed == true}
-    >
-      if @problem is some(found) { {found.message()} } else { {note(@reading, @undone)} }
-    </p>
+    <Note reading={@reading}/>
     <div class="controls">
       <MoreMenu/>
       <form on.submit={add()}>
@@ -58,7 +37,7 @@ pub view Entry() {
           aria-describedby="entry-note"
           placeholder="New spelling"
           text={edit @typed}
-          on.input={forget_last_press()}
+          on.input={note.follow(:typing)}
         />
         <button class="primary" disabled={@typed.is_blank()}>"Add"</button>
       </form>
@@ -67,21 +46,6 @@ pub view Entry() {
       </button>
     </div>
   </div>
-}
-
-// Says what Undo did, where Add would put a stroke, or else what the last tap did.
-fn note(reading: domain.Reading, undone: Undone?) -> Text {
-  if undone is some(stroke) {
-    took = "Took a stroke off {stroke.name}"
-    return if stroke.is_row_removed { "{took}, and removed its row" } else { took }
-  }
-
-  if reading is :name(name) {
-    return if saved.form.has_row(name) { "Counts under {name}" } else { "Starts a row for {name}" }
-  }
-
-  latest = saved.form.strokes.last() else return "Tap a row, or type a spelling that has none yet."
-  "Listener {saved.form.strokes.size} spelled {latest}"
 }
 
 action show_latest_row() {

@@ -19,7 +19,7 @@ live slot = storage.slot(
   Sheet { survey: sample.filled_in(), is_sample: true },
   area: :unsent,
   shows_notice: false,
-  on.outside_change: @undone = none,
+  on.outside_change: @outside_saves += 1,
 )
 
 live left_handed = storage.slot("left-handed", false)
@@ -39,7 +39,7 @@ live sheet = @held?.sheet else @slot.value
 pub live is_left_handed = @left_handed.value
 pub live is_unsaved = @slot.has_failed or @held is not none
 pub live is_sample = @sheet.is_sample
-pub live heading = @sheet.heading()
+pub live identity = @sheet.identity()
 pub live form = @sheet.survey
 pub live currency = @sheet.currency
 pub live split = Reach.of(@form)
@@ -52,8 +52,11 @@ pub live is_unreadable = @slot.is_unreadable and not @is_unsaved
 pub type Work = readable(Sheet) | unreadable
 pub live work: Work = if @is_unreadable { :unreadable } else { :readable(@sheet) }
 
-// What Undo has just done, until the strokes change again.
-pub var undone: Undone? = none
+// How often a save from another tab, or from before a crash, has replaced what this tab showed.
+pub var outside_saves = 0
+
+// How often this tab has tried to add, undo or move strokes.
+pub var stroke_changes = 0
 
 task wait_for_storage {
   // There's no such file. A read just waits its turn behind the putting back of what a crash took,
@@ -66,7 +69,7 @@ task wait_for_storage {
   if early.began_from == Storage.get(:unsent, key) {
     @slot.set(early.sheet)
   } else {
-    @undone = none
+    @outside_saves += 1
     toasts.show(
       "Your work since the page opened wasn’t recorded, since a later save was found.",
       kind: :error,
@@ -100,7 +103,7 @@ fn change_sheet<R: Owned>(make_change: pure fn(edit Sheet) -> R) -> R {
 // A tab that has been asleep may still show a survey that another tab has replaced. So every change
 // goes through here, and is made only to the survey that it was meant for.
 fn change<R: Owned>(make_change: pure fn(edit Survey) -> R) -> ignorable R? {
-  shown = copy @heading
+  shown = copy @identity
   @slot.read_again()
   if @is_unreadable {
     toasts.show("That wasn’t recorded, since it would replace your saved survey.")
@@ -108,7 +111,7 @@ fn change<R: Owned>(make_change: pure fn(edit Survey) -> R) -> ignorable R? {
   }
 
   outcome = change_sheet(it => {
-    if it.heading() == shown { some(make_change(edit it.survey)) } else { none }
+    if it.identity() == shown { some(make_change(edit it.survey)) } else { none }
   })
 
   if outcome is none {
@@ -118,18 +121,22 @@ fn change<R: Owned>(make_change: pure fn(edit Survey) -> R) -> ignorable R? {
   outcome
 }
 
+fn change_strokes<R: Owned>(make_change: pure fn(edit Survey) -> R) -> ignorable R? {
+  @stroke_changes += 1
+  change(make_change)
+}
+
 // Returns false if the name can't start a row, and another tab has removed the one that it had.
 pub fn add_stroke(name: Domain) -> ignorable Bool {
-  if change(survey => survey.add_stroke(name)) is some(some(problem)) {
+  if change_strokes(survey => survey.add_stroke(name)) is some(some(problem)) {
     toasts.show(problem.message(), kind: :error)
     return false
   }
 
-  @undone = none
   true
 }
 
-pub fn undo() { @undone = change(survey => survey.undo()) else none }
+pub fn undo() -> Undone? { change_strokes(survey => survey.undo()) else none }
 
 pub fn set_ticked(name: Text, is_ticked: Bool) {
   change(survey => survey.set_ticked(name, is_ticked))
@@ -153,8 +160,7 @@ pub fn amend_terms(name: Text, shown: Terms, entered: Terms) {
 }
 
 pub fn respell(mistyped: Text, meant: Domain) {
-  change(survey => survey.respell(mistyped, meant))
-  @undone = none
+  change_strokes(survey => survey.respell(mistyped, meant))
 }
 
 pub fn remove_if_empty(name: Text) { change(survey => survey.remove_if_empty(name)) }
@@ -167,9 +173,7 @@ pub fn start_over(site: Registrable, prices_in: Currency, agreed: Work?) -> Bool
 
   agreed_sheet = if is_agreed { some(copy @sheet) } else { none }
   start_id = page.uuid()
-  has_started = change_sheet(it => it.start_over(site, prices_in, start_id, agreed_sheet))
-  if has_started { @undone = none }
-  has_started
+  change_sheet(it => it.start_over(site, prices_in, start_id, agreed_sheet))
 }
 
 pub fn switch_hands() { @left_handed.set(not @is_left_handed) }

@@ -15,8 +15,10 @@ pub data Sheet {
 pub Sheet is Json
 
 // What tells one survey from the next. Only starting over changes it.
-pub fn Sheet.heading(self) -> (Text?, Text, Currency, Bool) {
-  (@start_id, @survey.site, @currency, @is_sample)
+pub data Identity { start_id: Text?, site: Text, currency: Currency, is_sample: Bool }
+
+pub fn Sheet.identity(self) -> Identity {
+  Identity { start_id: @start_id, site: @survey.site, currency: @currency, is_sample: @is_sample }
 }
 
 // `agreed` is the survey that got a yes. Returns false if any other work would be lost.
@@ -33,7 +35,7 @@ pub fn Sheet.start_over(
     and (old @survey).variants.size == 0
     and (old @survey).list_prices.size == 0
   claim result == (was_blank or old @is_sample or agreed == old self)
-  claim if result { @heading() != old @heading() }
+  claim if result { @identity() != old @identity() }
   claim if result {
     @survey.site == site
       and @survey.strokes.size == 0
