@@ -3,10 +3,12 @@ import site
 import widgets/dialog
 import widgets/toasts
 import ./entry { Entry }
+import ./hand
 import ./new_survey { NewSurvey }
 import ./planner { Planner }
 import ./price_list { PriceList }
 import ./rows { Rows }
+import ./safekeeping
 import ./saved
 import ./survey { price_wanted }
 import ./totals { Totals }
@@ -15,13 +17,13 @@ import ./verdict { Verdict }
 const config = site.Config { base: "./" }
 
 // Whichever control starts a new survey, the answers that it may clear are those that got a yes.
-claim before saved.start_over(_, _, agreed) {
+claim before safekeeping.start_over(_, _, agreed) {
   if agreed is some(work) { new_survey.confirm_clearing(work) returned true }
 }
 
 view Page() {
-  <main class="paper" class.left-handed={saved.is_left_handed}>
-    if saved.is_ready { <Form/> } else { <header><Title/></header> }
+  <main class="paper" class.left-handed={hand.is_left}>
+    if safekeeping.is_ready { <Form/> } else { <header><Title/></header> }
     <NewSurvey/>
     <dialog.ConfirmDialog/>
     <toasts.ToastList/>
@@ -31,13 +33,13 @@ view Page() {
 view Form() {
   <div class="parts">
     // A new survey may have the same rows and lines, so the key closes any slip for the last one.
-    <div key={saved.identity}><Masthead/><Rows/><PriceList/></div>
+    <div key={safekeeping.identity}><Masthead/><Rows/><PriceList/></div>
     <div class="findings"><Verdict/><Planner/></div>
   </div>
   <footer class="foot">
     <Notices class="problem notices" show={FootNotice}/>
     <Notices status class="problem notices"/>
-    if saved.is_unsaved {
+    if safekeeping.is_unsaved {
       <p class="problem unsaved" role="alert">
         "Your latest work isn’t saved on this device. Copy a summary before you leave."
       </p>
@@ -76,7 +78,7 @@ view Masthead() {
         <button class="primary" on.click={new_survey.open()}>"Start your own"</button>
       </p>
     }
-    if saved.is_unreadable {
+    if safekeeping.is_unreadable {
       <p class="problem unreadable" role="alert">
         "Your saved survey couldn’t be read. Reload the page to try again, or start a new one."
       </p>

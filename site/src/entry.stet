@@ -18,9 +18,11 @@ pub view Entry() {
     match copy @reading {
       :refused(problem) => note.follow(:refused_add(problem))
       :name(name) => {
-        is_counted = saved.add_stroke(name)
+        outcome = saved.add_stroke(name)
         note.follow(:add)
-        if not is_counted { return }
+
+        // A refused name stays to be edited, but one for a survey that's gone is of no more use.
+        if outcome == :name_refused { return }
         @typed = ""
         show_latest_row()
       }

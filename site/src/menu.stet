@@ -3,6 +3,7 @@ import icons { Icon }
 import widgets/floating
 import widgets/menus
 import widgets/toasts
+import ./hand
 import ./new_survey
 import ./saved
 import ./summary
@@ -17,7 +18,7 @@ pub view MoreMenu() {
     <menus.MenuItem on.click={new_survey.open()}>"New survey…"</menus.MenuItem>
     <menus.MenuItem on.click={copy_summary()}>"Copy a summary"</menus.MenuItem>
     <menus.MenuItem on.click={print_form()}>"Print the form"</menus.MenuItem>
-    <menus.CheckboxItem checked={saved.is_left_handed} on.click={saved.switch_hands()}>
+    <menus.CheckboxItem checked={hand.is_left} on.click={hand.switch()}>
       "Left-handed"
     </menus.CheckboxItem>
   </menus.Menu>

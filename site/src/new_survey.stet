@@ -4,6 +4,7 @@ import ./admission
 import ./currency { Currency }
 import ./domain
 import ./name_field { NameField }
+import ./safekeeping
 import ./saved
 import ./slip { Slip }
 import ./wording
@@ -31,11 +32,11 @@ view NameForm() {
       :refused(found) => @problem = found
       :name(site) => {
         // Another tab may save more while the question is up, and that needs a yes of its own.
-        var has_started = saved.start_over(site, @prices_in, none)
+        var has_started = safekeeping.start_over(site, @prices_in, none)
         while not has_started {
-          at_stake = copy saved.work
+          at_stake = copy safekeeping.work
           if not await confirm_clearing(at_stake) { return }
-          has_started = saved.start_over(site, @prices_in, at_stake)
+          has_started = safekeeping.start_over(site, @prices_in, at_stake)
         }
 
         @is_open = false
@@ -70,7 +71,7 @@ view NameForm() {
   </form>
 }
 
-pub fn confirm_clearing(work: saved.Work) -> Bool {
+pub fn confirm_clearing(work: safekeeping.Work) -> Bool {
   claim if result { dialog.confirm returned true }
 
   (which, listeners): (Text, Text) = match work {

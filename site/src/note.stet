@@ -1,5 +1,6 @@
 // The line above the field at the foot: which note it shows, and for how long.
 import ./domain { Problem, Reading }
+import ./safekeeping
 import ./saved
 import ./sheet { Identity }
 import ./survey { Survey, Undone }
@@ -13,9 +14,9 @@ var last_step = Step.typing
 data Occasion { survey: Identity, stroke_changes: Int, outside_saves: Int }
 
 live occasion = Occasion {
-  survey: saved.identity,
+  survey: safekeeping.identity,
   stroke_changes: saved.stroke_changes,
-  outside_saves: saved.outside_saves,
+  outside_saves: safekeeping.outside_saves,
 }
 
 data LastUndo { undone: Undone?, occasion: Occasion }
