@@ -26,9 +26,15 @@ pub view Details(name: Text, variant: Variant, on.close) {
   </Slip>
 }
 
+const owner_choices: List<(Owner, Text)> = [
+  (:open, "Nobody yet"),
+  (:ours, "Already ours"),
+  (:taken, "Owned by someone else"),
+]
+
 view TermsForm(name: Text, variant: Variant, on.close) {
   // This is a var so that it stays as it was when the slip opened.
-  var shown = saved.Terms { price: variant.price, owner: variant.mark.owner }
+  var shown = saved.Terms { price: variant.price, owner: variant.mark.owner() }
   var owner = @shown.owner
 
   fn save(price: Price?) {
@@ -42,10 +48,10 @@ view TermsForm(name: Text, variant: Variant, on.close) {
     on.close={on.close()}
   >
     <div class="owners" role="radiogroup" aria-label="Owner">
-      for choice in Owner.all {
+      for (choice, label) in owner_choices key choice {
         <label>
           <input type="radio" name="owner" checked={@owner == choice} on.change={@owner = choice}/>
-          {label(choice)}
+          {label}
         </label>
       }
     </div>
@@ -53,10 +59,4 @@ view TermsForm(name: Text, variant: Variant, on.close) {
       "A name of ours always reaches the site, and someone else’s never does."
     </small>
   </PriceForm>
-}
-
-table label(owner: Owner) -> Str {
-  :nobody       => "Nobody yet"
-  :us           => "Already ours"
-  :someone_else => "Owned by someone else"
 }

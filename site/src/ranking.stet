@@ -27,7 +27,7 @@ pub fn offers(survey: Survey) -> List<Offer> {
   var found = List<Offer>()
   for name, variant in survey.variants {
     listeners = survey.count(name)
-    if variant.mark.owner == :nobody and listeners > 0 {
+    if not variant.mark.has_owner and listeners > 0 {
       found.push(Offer { name, listeners, price: survey.fee(name) })
     }
   }

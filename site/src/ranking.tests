@@ -1,5 +1,5 @@
 import ./helpers { tallied }
-import ./survey { Owner }
+import ./survey { Mark }
 
 test "ties go to the larger crowd, and unpriced names come last" {
   var survey = tallied([
@@ -23,7 +23,7 @@ test "rates that round to the same cent are still told apart" {
 test "a name with an owner and an empty row aren't on offer" {
   var survey = tallied([("taken.com", 5), ("undone.com", 1)])
   survey.set_price("taken.com", 1)
-  survey.set_owner("taken.com", each(Owner.us, Owner.someone_else))
+  survey.set_owner("taken.com", each(Mark.ours, Mark.taken))
   survey.set_price("undone.com", 1)
   _ = survey.undo()
   expect steps(survey).is_empty()

@@ -2,11 +2,11 @@
 import ./survey { Money, Survey }
 
 // The listeners, split by where their spelling would take them.
-pub data Reach { right: Size, ours: Size, caught: Size, lost: Size, elsewhere: Size }
+pub data Reach { right: Size, ours: Size, caught: Size, lost: Size, taken: Size }
 
 pub fn Reach.reached(self) -> Int { @right + @ours + @caught }
-pub fn Reach.listeners(self) -> Int { @reached() + @lost + @elsewhere }
-pub fn Reach.reachable(self) -> Int { @listeners() - @elsewhere }
+pub fn Reach.listeners(self) -> Int { @reached() + @lost + @taken }
+pub fn Reach.reachable(self) -> Int { @listeners() - @taken }
 
 // The percentage that the foot shows.
 pub fn Reach.share(self) -> Int { percent(@reached(), @listeners()) }
@@ -21,9 +21,9 @@ pub fn Reach.of(survey: Survey) -> Reach {
   claim result.caught == survey.strokes.count(name => survey.is_marked(name, :ticked))
   claim result.reached() == survey.strokes.count(name => reaches_site(survey, name))
   claim result.reached() <= survey.strokes.count(name => not survey.is_marked(name, :taken))
-  claim result.elsewhere == survey.strokes.count(name => survey.is_marked(name, :taken))
+  claim result.taken == survey.strokes.count(name => survey.is_marked(name, :taken))
 
-  var right = 0, ours = 0, caught = 0, lost = 0, elsewhere = 0
+  var right = 0, ours = 0, caught = 0, lost = 0, taken = 0
   for at, name in survey.strokes {
     // The prover finds this by itself, but only after a long search.
     invariant right + ours + caught
@@ -34,11 +34,11 @@ pub fn Reach.of(survey: Survey) -> Reach {
       some(:ours) => ours += 1
       some(:ticked) => caught += 1
       some(:open) => lost += 1
-      some(:taken) => elsewhere += 1
+      some(:taken) => taken += 1
     }
   }
 
-  Reach { right, ours, caught, lost, elsewhere }
+  Reach { right, ours, caught, lost, taken }
 }
 
 pub spec fn reaches_site(survey: Survey, name: Str) -> Bool {

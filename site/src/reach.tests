@@ -5,12 +5,12 @@ test "listeners are split by their row's mark, and only ticked names are billed"
   for name in ["a.com", "b.com", "c.com"] { survey.set_ticked(name, true) }
   survey.set_price("a.com", 10.25)
   survey.set_price("c.com", 500)
-  survey.set_owner("c.com", :someone_else)
+  survey.set_owner("c.com", :taken)
   survey.set_price("d.com", 30)
-  expect Reach.of(survey) == Reach { right: 1, ours: 0, caught: 6, lost: 16, elsewhere: 8 }
+  expect Reach.of(survey) == Reach { right: 1, ours: 0, caught: 6, lost: 16, taken: 8 }
   expect Bill.of(survey) == Bill { names: 2, unpriced: 1, total: 10.25 }
-  survey.set_owner("a.com", :us)
-  expect Reach.of(survey) == Reach { right: 1, ours: 2, caught: 4, lost: 16, elsewhere: 8 }
+  survey.set_owner("a.com", :ours)
+  expect Reach.of(survey) == Reach { right: 1, ours: 2, caught: 4, lost: 16, taken: 8 }
   expect Bill.of(survey) == Bill { names: 1, unpriced: 1, total: 0 }
 }
 

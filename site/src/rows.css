@@ -15,7 +15,7 @@ li { outline: none }
 .headings { border-color: var(--print) }
 .headings > span { padding-block: 0.3rem }
 
-.tick, .fee, .ours {
+.tick, .fee, .site-cell {
   display: grid;
   flex: none;
   place-content: center;
@@ -25,7 +25,7 @@ li { outline: none }
 
 .tick { width: var(--tick-width) }
 .fee { width: var(--fee-width) }
-.ours { width: calc(var(--tick-width) + var(--fee-width)) }
+.site-cell { width: calc(var(--tick-width) + var(--fee-width)) }
 
 /* The real checkbox is invisible, and covers the whole cell so that a thumb can't miss it. */
 label.tick {

@@ -29,7 +29,7 @@ pub view Rows() {
 }
 
 view SiteRow() {
-  <Row name={saved.form.site}><span class="ours caption">"Our name"</span></Row>
+  <Row name={saved.form.site}><span class="site-cell caption">"Our name"</span></Row>
 }
 
 view VariantRow(name: Text, variant: Variant) {
@@ -72,20 +72,20 @@ view TickBox(name: Text, mark: Mark) {
       type="checkbox"
       aria-label="Buy {name}"
       checked={mark == :ticked}
-      disabled={mark.owner != :nobody}
+      disabled={mark.has_owner}
       on.change={saved.set_ticked(name, checked)}
     />
     <svg viewBox="0 0 32 32" aria-hidden="true">
       <rect x="5" y="7" width="20" height="20"/>
       if mark == :ticked { <path class="pen" d="M9 16 l6 7 Q20 11 30 3"/> }
-      if mark.owner != :nobody { <path d="M5 27 L25 7"/> }
+      if mark.has_owner { <path d="M5 27 L25 7"/> }
     </svg>
   </label>
 }
 
 view FeeButton(name: Text, variant: Variant) {
   var is_open = false
-  live is_owned = variant.mark.owner != :nobody
+  live is_owned = variant.mark.has_owner
   live price = saved.form.fee(name)
   live is_listed = not @is_owned and variant.price is none and @price is not none
   live fee = if variant.mark == :taken {

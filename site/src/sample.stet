@@ -17,7 +17,7 @@ pub fn filled_in() -> Survey {
 
   sample.set_price("flowerandtime.com", 45)
   sample.set_price("flourandtime.com", 12)
-  sample.set_owner("flowerandthyme.com", :someone_else)
+  sample.set_owner("flowerandthyme.com", :taken)
   sample.set_price("flournthyme.com", 9.50)
   sample.set_ticked("flourandtime.com", true)
   sample

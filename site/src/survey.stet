@@ -7,14 +7,20 @@ pub type Money = Decimal(2)
 pub type Price = Money where 0 <= it <= 1_000_000
 pub const price_wanted = "Enter an amount from 0 to 1,000,000, such as 12 or 9.50."
 
-pub type Owner = nobody | us | someone_else
+// A row has just one mark, so a name that has an owner can't also be ticked. A taken name is
+// someone else's. These are the words in a saved survey.
+pub table Mark | has_owner: Bool {
+  open         | false
+  ticked       | false
+  taken        | true
+  ours         | true
+}
 
-// A row has just one mark, so a name that has an owner can't also be ticked.
-pub table Mark | owner: Owner {
-  open         | :nobody
-  ticked       | :nobody
-  taken        | :someone_else
-  ours         | :us
+// What a mark says of who owns the name. An open one is nobody's yet.
+pub type Owner = Mark where it != :ticked
+
+pub fn Mark.owner(self) -> Owner {
+  if @has_owner { self } else { :open }
 }
 
 pub data Variant { price: Price? = none, mark: Mark = :open }
@@ -166,7 +172,7 @@ pub fn Survey.set_ticked(edit self, name: Str, is_ticked: Bool) {
       and not @is_marked(name, :ours))
   claim @variants.get(name)?.price == (old @variants).get(name)?.price
 
-  if edit @variants.get(name) is some(variant) and variant.mark.owner == :nobody {
+  if edit @variants.get(name) is some(variant) and not variant.mark.has_owner {
     variant.mark = if is_ticked { :ticked } else { :open }
   }
 }
@@ -183,7 +189,7 @@ pub fn Survey.tick_only(edit self, names: [Text]) {
   }
 
   for name, edit variant in @variants {
-    if variant.mark.owner == :nobody {
+    if not variant.mark.has_owner {
       variant.mark = if names.has(name) { :ticked } else { :open }
     }
   }
@@ -214,17 +220,13 @@ pub fn Survey.set_list_price(edit self, ending: Str, price: Price?) {
 // Giving a name an owner removes its tick, and taking the owner away doesn't bring that back.
 pub fn Survey.set_owner(edit self, name: Str, owner: Owner) {
   claim differs_only_at(self, old self, name)
-  claim @is_marked(name, :ours) == (owner == :us and @variants.has(name))
-  claim @is_marked(name, :taken) == (owner == :someone_else and @variants.has(name))
-  claim @is_marked(name, :ticked) == (old @is_marked(name, :ticked) and owner == :nobody)
+  claim @is_marked(name, :ours) == (owner == :ours and @variants.has(name))
+  claim @is_marked(name, :taken) == (owner == :taken and @variants.has(name))
+  claim @is_marked(name, :ticked) == (old @is_marked(name, :ticked) and owner == :open)
   claim @variants.get(name)?.price == (old @variants).get(name)?.price
 
-  if edit @variants.get(name) is some(variant) and variant.mark.owner != owner {
-    variant.mark = match owner {
-      :nobody => :open
-      :us => :ours
-      :someone_else => :taken
-    }
+  if edit @variants.get(name) is some(variant) and variant.mark.owner() != owner {
+    variant.mark = owner
   }
 }
 

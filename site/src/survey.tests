@@ -37,13 +37,13 @@ test "a form with only a list price isn't blank, until that's cleared" {
 }
 
 test "a name with an owner loses its tick, and can't get another" {
-  (owner, mark) = each((Owner.us, Mark.ours), (Owner.someone_else, Mark.taken))
+  owner = each(Mark.ours, Mark.taken)
   var survey = tallied([("akme.com", 1)])
   survey.set_ticked("akme.com", true)
   survey.set_owner("akme.com", owner)
   survey.set_ticked("akme.com", each(true, false))
-  expect survey.is_marked("akme.com", mark)
-  survey.set_owner("akme.com", :nobody)
+  expect survey.is_marked("akme.com", owner)
+  survey.set_owner("akme.com", :open)
   expect survey.is_marked("akme.com", :open)
 }
 

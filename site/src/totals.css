@@ -62,7 +62,7 @@ h2, p { margin: 0 }
   background: repeating-linear-gradient(120deg, var(--pen) 0 2px, transparent 2.5px 4.5px);
 }
 
-.fill-elsewhere { background: radial-gradient(var(--red-pen) 1px, transparent 1.3px) 0 0 / 4px 4px }
+.fill-taken { background: radial-gradient(var(--red-pen) 1px, transparent 1.3px) 0 0 / 4px 4px }
 
 .bill { margin-top: 0.125rem; font-size: 0.8125rem }
 

@@ -29,12 +29,12 @@ pub view Totals() {
   </section>
 }
 
-table Part  | label: Str {
-  right     | "right"
-  ours      | "already ours"
-  caught    | "caught"
-  lost      | "lost"
-  elsewhere | "someone else’s"
+table Part | label: Str {
+  right    | "right"
+  ours     | "already ours"
+  caught   | "caught"
+  lost     | "lost"
+  taken    | "someone else’s"
 }
 
 fn size_of(part: Part, split: Reach) -> Int {
@@ -43,7 +43,7 @@ fn size_of(part: Part, split: Reach) -> Int {
     :ours => split.ours
     :caught => split.caught
     :lost => split.lost
-    :elsewhere => split.elsewhere
+    :taken => split.taken
   }
 }
 

@@ -19,7 +19,7 @@ pub view Verdict() {
       </p>
       <Ranking steps={@steps}/>
     }
-    if saved.split.elsewhere > 0 { <p class="hint ceiling">{wording.ceiling(saved.split)}</p> }
+    if saved.split.taken > 0 { <p class="hint ceiling">{wording.ceiling(saved.split)}</p> }
   </section>
 }
 

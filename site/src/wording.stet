@@ -22,6 +22,6 @@ pub fn bill(ticked: Bill, caught: Int, currency: Currency) -> Text {
 
 pub fn ceiling(split: Reach) -> Text {
   most = percent(split.reachable(), split.listeners())
-  who = listeners(split.elsewhere)
+  who = listeners(split.taken)
   "{who} spelled a name that someone else owns, so the most you can reach is {most}%."
 }
