@@ -86,5 +86,5 @@ spec fn foot_shows(survey: Survey, ticks: Int, share: Int, cost: Money?) -> Bool
   Reach.of(survey).share() == share
     and bill.names == ticks
     and (bill.unpriced > 0) == (cost is none)
-    and if cost is some(fee) { bill.total == fee }
+    and if cost is some(total) { bill.total == total }
 }

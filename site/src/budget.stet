@@ -10,9 +10,9 @@ pub type Basket {
   pub readonly listeners: Int = 0,
   pub readonly cost: Money = 0,
 }
-  claim every offer in @offers { offer.price is not none }
+  claim every offer in @offers { offer.fee is not none }
   claim @listeners == @offers.sum(offer => offer.listeners)
-  claim @cost == @offers.sum(offer => offer.price else 0)
+  claim @cost == @offers.sum(offer => offer.fee else 0)
 
 pub fn Basket.names(self) -> List<Text> { @offers.map(offer => offer.name) }
 
@@ -21,9 +21,9 @@ pub fn Basket.share(self, survey: Survey) -> Int {
   percent(survey.already_reached() + @listeners, survey.strokes.size)
 }
 
-// Returns none if the offer has no price, or would take the basket over the budget.
+// Returns none if the offer has no fee, or would take the basket over the budget.
 fn Basket.plus(self, offer: Offer, budget: Price) -> Basket? {
-  cost = @cost + (try offer.price)
+  cost = @cost + (try offer.fee)
   if cost > budget { return none }
   Basket { offers: @offers + [offer], listeners: @listeners + offer.listeners, cost }
 }
@@ -72,9 +72,9 @@ pub fn best_basket(offers: [Offer], budget: Price) -> Basket {
 
 spec fn has_no_repeats(offers: [Offer]) -> Bool { offers.all_distinct(offer => offer.name) }
 
-// What buying these names would catch, and what it would cost. One with no price can't be bought.
+// What buying these names would catch, and what it would cost. One with no fee can't be bought.
 spec fn caught_by(offers: [Offer], names: [Text]) -> Int {
-  offers.sum(offer => if names.has(offer.name) and offer.price is not none {
+  offers.sum(offer => if names.has(offer.name) and offer.fee is not none {
     offer.listeners
   } else {
     0
@@ -82,9 +82,5 @@ spec fn caught_by(offers: [Offer], names: [Text]) -> Int {
 }
 
 spec fn cents_for(offers: [Offer], names: [Text]) -> Int {
-  offers.sum(offer => if names.has(offer.name) and offer.price is some(price) {
-    price.units
-  } else {
-    0
-  })
+  offers.sum(offer => if names.has(offer.name) and offer.fee is some(fee) { fee.units } else { 0 })
 }

@@ -2,7 +2,7 @@ fn offer_of(listeners: Size, cents: u16?) -> Offer {
   Offer {
     name: "acme.com",
     listeners,
-    price: if cents is some(units) { Money.units(units) } else { none },
+    fee: if cents is some(units) { Money.units(units) } else { none },
   }
 }
 
@@ -10,11 +10,11 @@ fn offer_of(listeners: Size, cents: u16?) -> Offer {
 fn by_brute_force(offers: [Offer], budget: Money) -> (Int, Money) {
   first = offers.first() else return (0, 0)
   without = by_brute_force(offers[1..], budget)
-  price = first.price else return without
-  if price > budget { return without }
+  fee = first.fee else return without
+  if fee > budget { return without }
 
-  rest = by_brute_force(offers[1..], budget - price)
-  (listeners, cost) = (rest.0 + first.listeners, rest.1 + price)
+  rest = by_brute_force(offers[1..], budget - fee)
+  (listeners, cost) = (rest.0 + first.listeners, rest.1 + fee)
   if (listeners, without.1) > (without.0, cost) { (listeners, cost) } else { without }
 }
 
@@ -27,7 +27,7 @@ test "the best value isn't always in the best basket" {
 
 test "no choice of names beats the best basket" (drawn: List<(u8, u8?)>, cents: u16) {
   offers = drawn[..min(drawn.size, 10)].map(
-    ((count, price)) => offer_of(count % 6 + 1, price.map(units => u16(units)))
+    ((count, fee)) => offer_of(count % 6 + 1, fee.map(units => u16(units)))
   )
   budget: Price = Money.units(cents % 800)
   basket = best_basket(offers, budget)

@@ -8,9 +8,9 @@ import ./survey { Price }
 pub view Planner() {
   var limit: Price? = none
   live offers = ranking.offers(saved.form)
-  live unpriced = @offers.count(offer => offer.price is none)
+  live unpriced = @offers.count(offer => offer.fee is none)
 
-  if @offers.any(offer => offer.price is not none) {
+  if @offers.any(offer => offer.fee is not none) {
     <section aria-labelledby="part-c">
       <h2 id="part-c" class="caption part-title">"C · On a budget"</h2>
       <label>

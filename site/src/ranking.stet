@@ -3,8 +3,8 @@ import fields
 import ./reach { percent }
 import ./survey { Money, Price, Survey }
 
-// `price` is the name's fee, whether that's its own or from the list.
-pub data Offer { name: Text, listeners: Size, price: Price? }
+// `fee` is the name's own price, or else its ending's list price.
+pub data Offer { name: Text, listeners: Size, fee: Price? }
 
 // The names that would bring someone to the site, and that nobody owns yet.
 pub fn offers(survey: Survey) -> List<Offer> {
@@ -22,45 +22,45 @@ pub fn offers(survey: Survey) -> List<Offer> {
     offer.listeners == survey.count(offer.name) and offer.listeners > 0
   }
 
-  claim every offer in result { offer.price == survey.fee(offer.name) }
+  claim every offer in result { offer.fee == survey.fee(offer.name) }
 
   var found = List<Offer>()
   for name, variant in survey.variants {
     listeners = survey.count(name)
     if not variant.mark.has_owner and listeners > 0 {
-      found.push(Offer { name, listeners, price: survey.fee(name) })
+      found.push(Offer { name, listeners, fee: survey.fee(name) })
     }
   }
 
   found
 }
 
-pub fn Offer.price_per_listener(self) -> Money? {
-  claim (result is none) == (@price is none)
-  claim if result is some(each_one) and @price is some(price) {
-    -@listeners < 2 * (each_one.units * @listeners - price.units) <= @listeners
+pub fn Offer.fee_per_listener(self) -> Money? {
+  claim (result is none) == (@fee is none)
+  claim if result is some(each_one) and @fee is some(fee) {
+    -@listeners < 2 * (each_one.units * @listeners - fee.units) <= @listeners
   }
 
-  @price.map(price => price.div(@listeners, :half_up))
+  @fee.map(fee => fee.div(@listeners, :half_up))
 }
 
-// The cheaper listener comes first, and then the larger crowd. Names with no price go last.
+// The cheaper listener comes first, and then the larger crowd. Names with no fee go last.
 fn is_better_value(one: Offer, other: Offer) -> Bool {
   claim result == not may_come_before(other, one)
   claim never panics
 
-  if (one.price is none) != (other.price is none) { return other.price is none }
-  if one.price is some(one_price) and other.price is some(other_price) {
+  if (one.fee is none) != (other.fee is none) { return other.fee is none }
+  if one.fee is some(one_fee) and other.fee is some(other_fee) {
     // Multiplying across compares the two rates without rounding them.
-    left = i128(one_price.units) * other.listeners
-    right = i128(other_price.units) * one.listeners
+    left = i128(one_fee.units) * other.listeners
+    right = i128(other_fee.units) * one.listeners
     if left != right { return left < right }
   }
 
   one.listeners > other.listeners
 }
 
-// The totals are for buying this name and all those above it. `cost` is none if any has no price.
+// The totals are for buying this name and all those above it. `cost` is none if any has no fee.
 pub data Step { offer: Offer, percent_reached: Int, cost: Money? }
 pub Step is fields.Fields
 
@@ -83,14 +83,14 @@ pub fn steps(survey: Survey) -> List<Step> {
   for at, offer in ranked {
     invariant found.map(step => step.offer) == ranked[..at]
     invariant reached == survey.already_reached() + ranked[..at].sum(done => done.listeners)
-    invariant (cost is none) == ranked[..at].any(done => done.price is none)
-    invariant if cost is some(fee) { fee == ranked[..at].sum(done => done.price else 0) }
+    invariant (cost is none) == ranked[..at].any(done => done.fee is none)
+    invariant if cost is some(total) { total == ranked[..at].sum(done => done.fee else 0) }
     invariant every line, step in found {
       has_totals(survey, ranked[..line + 1], step.percent_reached, step.cost)
     }
 
     reached += offer.listeners
-    cost = if cost is some(so_far) and offer.price is some(price) { so_far + price } else { none }
+    cost = if cost is some(so_far) and offer.fee is some(fee) { so_far + fee } else { none }
     found.push(Step { offer, percent_reached: percent(reached, survey.strokes.size), cost })
   }
 
@@ -102,14 +102,14 @@ pub spec fn has_totals(survey: Survey, bought: [Offer], share: Int, cost: Money?
   reached = survey.already_reached() + bought.sum(offer => offer.listeners)
   0 <= reached <= survey.strokes.size
     and share == percent(reached, survey.strokes.size)
-    and (cost is none) == bought.any(offer => offer.price is none)
-    and if cost is some(fee) { fee == bought.sum(offer => offer.price else 0) }
+    and (cost is none) == bought.any(offer => offer.fee is none)
+    and if cost is some(total) { total == bought.sum(offer => offer.fee else 0) }
 }
 
 spec fn may_come_before(upper: Offer, lower: Offer) -> Bool {
-  match (upper.price, lower.price) {
-    (some(upper_price), some(lower_price)) => {
-      saving = lower_price.units * upper.listeners - upper_price.units * lower.listeners
+  match (upper.fee, lower.fee) {
+    (some(upper_fee), some(lower_fee)) => {
+      saving = lower_fee.units * upper.listeners - upper_fee.units * lower.listeners
       saving > 0 or (saving == 0 and upper.listeners >= lower.listeners)
     }
     (some(_), none) => true

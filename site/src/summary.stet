@@ -22,10 +22,10 @@ pub fn write(survey: Survey, currency: Currency) -> Text {
 }
 
 fn terms(survey: Survey, name: Str, currency: Currency) -> Text {
-  fee = survey.fee(name).map(price => "{currency.format(price)} a year") else "no price yet"
+  yearly = survey.fee(name).map(fee => "{currency.format(fee)} a year") else "no price yet"
   match survey.variants[name].mark {
-    :open => fee
-    :ticked => "ticked to buy, {fee}"
+    :open => yearly
+    :ticked => "ticked to buy, {yearly}"
     :ours => "already ours"
     :taken => "owned by someone else"
   }

@@ -60,6 +60,6 @@ view Share(percent: Int) {
 
 fn value_for_money(offer: Offer) -> Text {
   gain = "+{wording.listeners(offer.listeners)}"
-  rate = offer.price_per_listener() else return "{gain}, no price yet"
+  rate = offer.fee_per_listener() else return "{gain}, no price yet"
   "{gain} at {saved.currency.format(rate)} each"
 }

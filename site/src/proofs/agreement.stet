@@ -28,7 +28,7 @@ proof fn ticks_give_the_totals(
     name => name == ticked.site or ticked.is_marked(name, :ours),
   )
   prove ticked.already_reached() == survey.already_reached()
-  count_range(bought, offer => offer.price is none)
+  count_range(bought, offer => offer.fee is none)
   prove Reach.of(ticked).reached()
     == survey.already_reached() + bought.sum(offer => offer.listeners)
   prove Reach.of(ticked).listeners() == survey.strokes.size
@@ -78,12 +78,12 @@ proof fn count_splits(
 proof fn rows_add_up(survey: Survey, bought: [Offer], amount: fn(Price?) -> Int) {
   require bought.all_distinct(offer => offer.name)
   require every offer in bought {
-    survey.variants.has(offer.name) and survey.fee(offer.name) == offer.price
+    survey.variants.has(offer.name) and survey.fee(offer.name) == offer.fee
   }
 
   spec rows = survey.variants.entry_list()
   claim rows.sum(row => if is_among(row.key, bought) { amount(survey.fee(row.key)) } else { 0 })
-    == bought.sum(offer => amount(offer.price))
+    == bought.sum(offer => amount(offer.fee))
 
   if bought.last() is some(last) and rows.find_where(row => row.key == last.name) is some(at) {
     spec others = bought[..bought.size - 1]
@@ -100,15 +100,15 @@ proof fn rows_add_up(survey: Survey, bought: [Offer], amount: fn(Price?) -> Int)
 proof fn fees_add_up(survey: Survey, bought: [Offer]) {
   require bought.all_distinct(offer => offer.name)
   require every offer in bought {
-    survey.variants.has(offer.name) and survey.fee(offer.name) == offer.price
+    survey.variants.has(offer.name) and survey.fee(offer.name) == offer.fee
   }
 
   require every name, row in survey.variants { (row.mark == :ticked) == is_among(name, bought) }
   claim Bill.of(survey).names == bought.size
-  claim Bill.of(survey).unpriced == bought.count(offer => offer.price is none)
-  claim Bill.of(survey).total == bought.sum(offer => offer.price else 0)
+  claim Bill.of(survey).unpriced == bought.count(offer => offer.fee is none)
+  claim Bill.of(survey).total == bought.sum(offer => offer.fee else 0)
 
   rows_add_up(survey, bought, _ => 1)
-  rows_add_up(survey, bought, price => Int(price is none))
-  rows_add_up(survey, bought, price => (price else 0).units)
+  rows_add_up(survey, bought, fee => Int(fee is none))
+  rows_add_up(survey, bought, fee => (fee else 0).units)
 }

@@ -19,8 +19,8 @@ spec fn covers_with(
   offer: Offer,
   budget: Price,
 ) -> Bool {
-  if offer.price is some(price) and basket.cost.units + price.units <= budget.units {
-    covers(cheapest, basket.listeners + offer.listeners, basket.cost.units + price.units)
+  if offer.fee is some(fee) and basket.cost.units + fee.units <= budget.units {
+    covers(cheapest, basket.listeners + offer.listeners, basket.cost.units + fee.units)
   }
 }
 
