@@ -1,5 +1,6 @@
 // What the registrar charges for each ending: a ruled line for each, below Part A.
 import ./endings
+import ./margin { Cell, Margin }
 import ./price_form { PriceForm }
 import ./saved
 import ./slip { Slip }
@@ -18,20 +19,16 @@ pub view PriceList() {
 
 view Line(ending: Text, price: Price?) {
   var is_open = false
-  live shown: Text = price.map(amount => saved.currency.format(amount)) else "Price?"
+  live cell = Cell.of_price(price, saved.currency)
 
   <li>
     <button
       class="plain line"
       aria-label="List price of .{ending}"
-      aria-description={@shown}
+      aria-description={@cell.description()}
       on.click={@is_open = true}
     >
-      <span class="amount">
-        <span class={if price is none { "blank" } else { "price typed" }}>
-          {@shown}
-        </span>
-      </span>
+      <span class="amount"><Margin cell={@cell}/></span>
       <span class="ending typed">".{ending}"</span>
     </button>
     if @is_open {

@@ -65,9 +65,8 @@ label.tick {
 }
 
 button.fee { gap: 0; border-radius: 0; outline-offset: -3px }
-.long .price { font-size: 0.6875rem; letter-spacing: -0.05em }
-.is-ours .stamp { color: var(--pen) }
-.source { color: var(--faint); font-size: 0.75rem; font-style: italic }
+.long :global(.price) { font-size: 0.6875rem; letter-spacing: -0.05em }
+.is-ours :global(.stamp) { color: var(--pen) }
 
 .tally {
   flex: 1;

@@ -1,6 +1,7 @@
 // Part A of the form: a ruled row for each spelling.
 import icons { Icon }
 import ./details { Details }
+import ./margin { Cell, Margin }
 import ./saved
 import ./spelling { Spelling }
 import ./strokes { Strokes }
@@ -85,33 +86,17 @@ view TickBox(name: Text, mark: Mark) {
 
 view FeeButton(name: Text, variant: Variant) {
   var is_open = false
-  live is_owned = variant.mark.has_owner
-  live price = saved.form.fee(name)
-  live is_listed = not @is_owned and variant.price is none and @price is not none
-  live fee = if variant.mark == :taken {
-    "Taken"
-  } else if variant.mark == :ours {
-    "Ours"
-  } else if @price is some(price) {
-    saved.currency.format(price)
-  } else {
-    "Price?"
-  }
+  live cell = Cell.of_row(variant, saved.form.fee(name), saved.currency)
 
   <button
     class="plain fee"
     class.is-ours={variant.mark == :ours}
-    class.long={@fee.char_count() > 7}
+    class.long={@cell.text.char_count() > 7}
     aria-label="Price and owner of {name}"
-    aria-description={if @is_listed { "{@fee}, list price" } else { @fee }}
+    aria-description={@cell.description()}
     on.click={@is_open = true}
   >
-    <span
-      class={if @is_owned { "stamp" } else if @price is none { "blank" } else { "price typed" }}
-    >
-      {@fee}
-    </span>
-    if @is_listed { " " <small class="source">"list"</small> }
+    <Margin cell={@cell}/>
   </button>
   if @is_open {
     <Details name={name} variant={variant} on.close={@is_open = false}/>

@@ -1,0 +1,1 @@
+.source { color: var(--faint); font-size: 0.75rem; font-style: italic }
