@@ -86,7 +86,10 @@ view TickBox(name: Text, mark: Mark) {
 
 view FeeButton(name: Text, variant: Variant) {
   var is_open = false
-  live cell = Cell.of_row(variant, saved.form.fee(name), saved.currency)
+
+  // The fee is a live value of its own, so that a tap doesn't format every row's fee again.
+  live fee = saved.form.fee(name)
+  live cell = Cell.of_row(variant, @fee, saved.currency)
 
   <button
     class="plain fee"
