@@ -1,220 +1,216 @@
 # Domain Spelling Tally
 
-Which misspellings of your domain deserve a yearly fee? Walk round the office with your phone, say
-the name aloud, and tally how each person spells it back. The page looks like a printed survey form.
-It has no server, and keeps the survey in your browser.
+This page helps you decide which misspellings of your domain deserve a yearly fee. You walk round
+the office with your phone, say the name aloud, and tally how each person spells it back. The page
+shows how many would have reached your site, and which names would catch the most for your money.
 
-It opens on a sample, so play with that and then press **Start your own**.
+It has no server and looks nothing up, so the survey stays in your browser, and prices and owners
+are what you enter. It's written in Stet, whose pages are experimental. It has been tried in
+Chromium at the sizes of phones, but not on a real phone.
 
-- **Tap a row** for each listener. Type a new spelling once, at the foot, and it gets a row.
-- **Tap a row's price** to enter its own price, to say who owns it, or to correct your typing.
-- **Tap a line of the price list** to price every name with that ending at once.
-- **Tick the names to buy,** and the foot shows how the share that reaches the site grows.
-- **Part B** ranks the names by what each listener costs. **Part C** picks the best for a budget.
-- **The ⋯ menu** starts again, copies a summary, prints, and turns the form round for a left hand.
+## Take a survey
 
-It's written in Stet, whose pages are experimental. It has been tried only in Chromium, at the sizes
-of phones, and not on a real phone.
+Run `stet run --watch`, which needs Node 22.15 or later, and open the address that it prints. The
+page opens on a sample that you can play with. Here is a survey of ten listeners.
 
-    stet run --watch    # serves it, with Node 22.15 or later
-    stet test           # runs the tests, some of them in Chromium. --scripts adds those in test/
-    stet prove          # proves the claims
-    stet release        # writes the site to site/dist
+1. Press **Start your own**, type `acme.com`, leave the prices in US dollars, and press **Start**.
+2. Type the first four answers at the foot, and press **Add** after each: `acme`, `akme`, `acmy` and
+   `acme.co`. Each misspelling gets a row.
+3. From then on, a listener takes one tap. Tap acme.com four times and akme.com twice. The foot says
+   "5 of 10 listeners" and "50%".
+4. In the price list, tap .com and save a price of 12. Then price .co at 30. Part B ranks the names,
+   with the totals for buying down to each line:
 
-## Opening
+   | Name | Total fee | Reach |
+   |-|-|-|
+   | akme.com | $12 | 80% |
+   | acmy.com | $24 | 90% |
+   | acme.co | $54 | 100% |
 
-After a crash, the latest save comes back a moment after the page opens. So the page shows just its
-title until the browser's storage has answered, and your first tap goes to the survey as it was last
-saved. Storage that's blocked answers at once, and you can tally without saving.
+5. Give Part C a budget of 25. It says "Buy akme.com and acmy.com, and reach 90% for $24 a year."
+6. Press **Tick only these**. The foot now says "9 of 10 listeners", "50% → 90%" and "2 ticks catch
+   4 more for $24 a year."
 
-If there's no answer in 3 seconds, the form opens anyway, and the foot says that your work isn't
-saved. An answer then saves it, unless it brings a later save. In that case the later save is shown,
-with "Your work since the page opened wasn’t recorded, since a later save was found."
+You can also tick names by hand. Tapping a row's fee opens a slip, where you can give the name its
+own price, say who owns it, or correct your typing. The **⋯** menu starts again, copies a summary,
+prints, and turns the form round for a left hand.
 
-## Undo
+## Rules and limits
 
-Undo takes off the newest stroke. If that was a misspelling's only stroke, its row goes in the same
-tap, and the foot says "Took a stroke off ackme.com, and removed its row". It makes no difference
-how or when the row began. Undo's note shows whatever the field holds. The text stays, and typing or
-pressing Add brings the usual notes back.
+### Spellings
 
-- The site's row always stays.
-- A row stays if it has its own price, even 0, a tick or an owner. A list price doesn't keep it.
-  A tick that's kept is still billed.
-- No other row is touched, even an empty one. Tap an empty row's price to remove it, which
-  forgets its price, tick and owner without asking.
-- A removed spelling that's heard again starts a new row, which goes last.
-- Adding a spelling that has no row, and then pressing Undo, leaves the survey just as it was. One
-  that was refused or only typed has no stroke, so Undo then takes off the listener before it.
+- Every listener counts in exactly one row, and rows stay in the order that they were first heard.
+- Spellings that differ only in capitals or a leading www share a row. A www is dropped only before
+  a dot or a space, so wwwacme.com has its own row.
+- Capitals that lead to different domains get different rows, as İpek and ipek, IŞIK and ışık, and
+  STRASSE and straße do. ΟΔΟΣ and οδος share the row οδοσ.
+- Spaces, `https://`, a path after an ending and a final dot are dropped. A spelling with no ending
+  gets the site's, and a site with none gets .com.
+- Correcting a row moves its strokes, but not its price, tick or owner. If that starts a row, it
+  goes last. To correct the site itself, you have to start again.
+- An empty row's slip can remove it, which forgets its price, tick and owner without asking.
 
-## Which names are accepted
+### Refused names
 
-A new spelling, a correction or a new survey's name has to be one that can be registered by itself.
-Once a leading www is dropped and any missing ending is added, the page counts the parts between the
-dots:
+A spelling that has a row is always accepted. Any other spelling, correction or site gets the first
+of these refusals that fits. Nothing is then recorded, so a refused listener isn't counted at all,
+and the text stays to be edited.
 
-- Two parts are accepted.
-- Three are accepted only if the last has two characters and the middle one has three at most, as in
-  acme.co.uk or acme.com.au.
-- Anything else is refused as part of its parent. That's the last three parts if those would be
-  accepted, and else the last two. Nothing is recorded, and the text stays to be edited.
+1. It's typed with a part that begins with `xn--`, in any capitals. That's another way to write a
+   name such as müller.de, and the page doesn't convert it, so type the name in its own letters.
+2. It can't be a domain, like `salt&pepper` or `24/7plumbing`. Ask what they'd type instead.
+3. It can't be registered by itself. A name needs two parts, or else three, where the last has two
+   characters and the middle one has three at most, as in acme.co.uk. The refusal names its parent,
+   which is its last three parts if those would be accepted, and otherwise its last two.
 
-The page has no list of the world's endings, so the rule has limits: ww.abc.io gets through, and
-acme.school.nz doesn't. A listener whose spelling is refused isn't counted at all.
-
-A name is also refused if it's typed with a part that begins with `xn--`, in any capitals, unless it
-names a row of this survey. That's another way to write a name such as müller.de, and the page
-doesn't convert between the two. It says "Type this name in its own letters, such as müller.de, and
-not in its xn-- form.", ahead of any other refusal. Nothing is recorded, and the text stays.
-
-An older survey may have names that these rules refuse. It opens as it was saved. Such a row works
-like any other, so it can be ticked and counted, and typing its whole name finds it. Once it's
-corrected or removed, even by Undo, it can't come back. If the site is under another name, a
-spelling with no ending gets the ending of the site's parent. An ending in the xn-- form is passed
-on too, so `akme` is accepted in an older survey of acme.xn--p1ai.
-
-## Fees and the price list
-
-A misspelling's fee is its own price if it has one, even 0. Otherwise it's the current list price of
-its ending, and its row says "list". With neither, it's unpriced. The row, the bill, Parts B and C
-and the summary all use that fee.
-
-- An ending is everything from a name's first dot, so .uk and .co.uk differ. An older row such as
-  ww.akme.com has the ending .akme.com.
-- An ending has a line if any row has it, the site's included, or if it has a list price. The site's
-  comes first, and the rest are in the alphabetical order of the browser's language.
-- Changing the list never changes an own price, a stroke, a tick or an owner. Undo changes no
-  list price, though an unpriced ending's line goes with its last row.
-- The list is saved with the survey, shared by tabs, and printed. The sample and each new survey
-  start with no list prices, and a form that has one isn't blank.
-- If Part B has unpriced names, a budget's answer is followed by their number.
-
-## Owners
-
-A misspelling's owner is "Nobody yet", "Already ours" or "Owned by someone else". Only a name that
-nobody owns can be ticked, billed, ranked in Part B or suggested.
-
-- Listeners who spelled a name of ours reach the site, whatever is ticked. They're in the share
-  before the foot's arrow, and Parts B and C build on that. They aren't "right" or "caught".
-- While any name is ours, even one with no strokes, the foot's bar and legend have a part for it.
-- Changing the owner keeps a row's own price. Going back to "Nobody yet" leaves it unticked.
-
-## The rules, and how each is checked
-
-The proofs know a name only by its shape, as in "Which names are accepted". So a name that nobody
-sells, such as acme.123, can still get a row. And ww.abc.io can be ticked and counted even when
+The page has no list of the world's endings. So it refuses acme.school.nz, which is real, and
+accepts acme.123, which nobody sells. It also accepts ww.abc.io, and counts a tick on that even if
 abc.io is someone else's.
 
-| Rule | Proved | Only tested |
-|-|-|-|
-| Every listener counts in exactly one row. | Each stroke belongs to one row, and the rows' counts add up to the number of listeners. Correcting or removing a row loses nobody. | |
-| Spellings that differ only in capitals or a leading www share a row. | Capitals from A to Z, and a leading `www.`, never change how a spelling is read. No two rows differ only in those, and a row's name finds that row, with or without them. | Other capitals, such as É. A www before a space. Which new names are well formed. |
-| Different names get different rows. | An accepted spelling made only of a to z, digits and hyphens reads as exactly those characters, a dot and the usual ending, and no two such spellings share a row. Both assume that Stet's unicode library leaves those characters alone. | That assumption. That the usual ending is the site's. Spellings with any other character. |
-| A name that can't be registered never gets a new row, and never becomes the site. | Every new row, and a new survey's site, passes the page's check of a name's shape. Only starting over changes the site. A name gets its stroke if it has a row, or passes both this check and the next rule's. Any other changes nothing. | That this check is the rule in "Which names are accepted". What a refusal says. |
-| A name in its xn-- form never gets a new row, and never becomes the site. | No new site has a part that begins with `xn--`. Nor does a new row, apart from the ending that an older site passes on. Typing such a whole name, with any capitals from A to Z, is refused unless it has a row. | Finding those parts, and that ending. Other ways to type the name, as in a pasted address. The message. |
-| An older survey opens, with every listener, price and mark. | | All of it. |
-| Someone else's name never counts as reaching the site. | The number reached is exactly those who spelled the site, a name of ours or a ticked name. Someone else's name can't be ticked, and loses any tick that it had. | |
-| A name of ours always counts, once, and is never billed or suggested. | Its listeners are counted as reached, and not as right or caught. It loses any tick and can't get another, so it's never in the bill. It's in neither Part B nor any budget's suggestion. The share before the arrow is the one with nothing ticked. A change of owner keeps the row's own price. | Its stamp, its part of the bar and legend, and the summary. |
-| A name has the same fee everywhere. | A fee is the name's own price, or else the list price of all that follows its first dot. The bill and Parts B and C use that fee. | That the row and the summary show it, and when a row says "list". |
-| Changing a list price changes nothing else. | It sets or clears that ending's price, and leaves every other ending, own price, stroke, tick and owner alone. The only other way to change a list price is to start over. | |
-| The price list has the right lines. | It has the site's ending first, and each ending that has a row or a list price, once, and no other. | That the rest are in alphabetical order. |
-| Undo removes the last stroke, and leaves prices and ticks alone. | It removes that stroke, and no other. No own price, list price, tick or owner is changed or lost. | |
-| Undo takes an emptied row away. | It removes a row just when it takes a misspelling's only stroke, and that row has no own price, tick or owner. Every other row stays as it was, in its order. | The note at the foot, whatever the field holds. |
-| Undo takes a new spelling back completely. | Adding an accepted spelling that has no row, and then undoing it, gives the same survey, with its rows in the same order. | That the page then shows the same rows, price list and totals. |
-| Rows stay in their order. | No change reorders them. Only a new spelling or a correction starts one, which goes last, with no own price, tick or owner. Only a corrected or an empty row is ever removed. | |
-| The bill is what the ticked names cost. | It's the sum of their fees, with a count of those that have none. | Its wording. |
-| A rounded share doesn't mislead. | It's 0% only for nobody, and 100% only for everybody. Otherwise it's the nearest percent from 1 to 99. | |
-| Part B puts the best value first. | It has each misspelling that has a stroke and no owner, once, and no other. The lowest fee per listener comes first, a tie goes to the name with more listeners, and unpriced names come last. The fee per listener is right to the nearest cent. | |
-| A budget's suggestion is the best that it can buy. | It's within the budget, and has only Part B's priced names, each at most once. No other choice of those within the budget catches more, or as many for less. | When it says "That's what's ticked". The number that it gives as not considered. |
-| Parts B and C agree with the foot. | Ticking just the suggestion, or just Part B's names down to any line, gives the foot the same share and fee. Where Part B has "?", the bill has an unpriced name. No choice of ticks reaches more listeners than "the most you can reach", and ticking everything reaches that many. | Turning that most into a percentage. |
-| Your own survey is cleared only after a yes. | Two halves are proved. No control passes a survey on for clearing without a yes about it. And starting over clears only that very survey, a form with no strokes, misspellings or list prices, or the sample, even with your strokes on it. | The step that joins the halves, which reads the newest save from any tab. The question's wording. |
-| A tap or a slip changes only the survey that it was shown for. | Starting over always changes what the page tells surveys apart by. That the new id differs from the last is checked on every call. | That every control compares it, and that slips close. |
-| However soon you tap, no saved listener is lost, and no tap vanishes without a message. | | All of it. |
+An older survey opens as it was saved, even if it has names that would now be refused. Such a row
+works like any other, but it can't come back once it's corrected or removed, even by Undo. If the
+site is under another name, a spelling with no ending gets the parent's ending. An xn-- ending is
+passed on too, so `akme` is accepted in an older survey of acme.xn--p1ai.
 
-**Checked as it runs.** The page tidies each typed name, by dropping capitals, a leading www and the
-like. That the result is tidy is checked on every call, and again before it gets a stroke or a row.
-It's only tested that this check never refuses a good name. A new site's shape is checked again as
-its survey starts. A saved survey is checked whenever it's read. One with a name such as
-`WWW.Acme.com`, or a listener in no row, is reported as unreadable. Nothing is then recorded until
-you agree to clear it, which is only tested.
+### Undo
 
-**Where the proofs stop.** They don't rule out a tap that ends in an error. They're about the
-functions that change a survey and work out its figures. It's only tested that each control calls
-the right one, on the survey that was on screen, and that the page draws and saves the answer. The
-one proof about the controls is the last rule's yes, and it relies on Stet's experimental model of a
-page.
+- Undo takes off the newest stroke, and leaves prices, ticks and owners alone. It can't take back a
+  correction, a removal or Tick only these. A spelling that was refused or only typed has no stroke,
+  so Undo then takes off the listener before it.
+- A misspelling's row goes with its only stroke, however the row began, unless it has its own price,
+  even 0, a tick or an owner. A kept tick is still billed. A list price doesn't keep a row, and no
+  other row is touched. If the spelling is heard again, its new row goes last.
+- The foot says what Undo took, whatever the field holds. The text stays, and typing a name or
+  pressing Add brings the usual notes back.
 
-**The page's tests** take eight walks of 80 moves, with strokes, Undo, ticks, owners, own and list
-prices, corrections, removals, budgets and reloads. After each move they compare the rows, the price
-list, the foot and Parts B and C with a plain model. Others try those changes just after another tab
-has saved or started again, on an unreadable survey and with storage full. Some go through the page
-by Tab, print a long Part B, add up 1,000 listeners, or enter good and bad amounts in English and
-German. The print layout, the dark colors, Part B's small gauges, and that Print asks the browser to
-print were checked by hand alone.
+### Fees and owners
 
-**The scripts in test/** drive the built site in Chromium. They kill the browser and tap as the page
-opens, hold back or block its storage, freeze a tab, and type in every field with larger text. The
-wait at opening relies on Stet answering a read only after it has put back what a crash took. Its
-guides don't promise that, so run these after any change of toolchain.
+- A misspelling's fee is its own price, even 0, or else the current list price of its ending, and
+  its row then says "list". With neither, it's unpriced, which is never treated as free. The row,
+  the bill, Parts B and C and the summary all use that fee.
+- An ending is everything from a name's first dot. So .uk and .co.uk differ, and an older row such
+  as ww.akme.com has the ending .akme.com.
+- The price list has a line for each ending that has a row or a list price. The site's comes first,
+  and the rest are in the alphabetical order of the browser's language. Changing a list price
+  changes nothing else. The list is saved and printed with the survey, and starts with no prices.
+- A price or a budget goes from 0 to 1,000,000, in the currency that the survey began with. Anything
+  else gets a message, on a price's slip at Save, or in the foot as you enter or leave a budget.
+- Separators follow the browser's language, though that message doesn't. So `1,200` is accepted in
+  English and refused in German, where you'd type `1200` or `1200,00`.
+- A misspelling's owner is "Nobody yet", "Already ours" or "Owned by someone else". Only a name that
+  nobody owns can be ticked, billed, ranked or suggested. Giving it an owner removes its tick for
+  good, and keeps its own price. The site has no fee and no owner to choose.
 
-## Other things that you'll notice
+### The figures
 
-- A spelling with no ending gets the site's, and a site with none gets .com. Spaces, `https://`, a
-  path after an ending and a final dot are dropped. What can't be a domain, such as `salt&pepper` or
-  `24/7plumbing`, is refused, so ask the listener what they'd type instead.
-- A www is dropped when a dot or a space follows it. So wwwacme.com has a row of its own, since it
-  would have to be registered separately.
-- Capitals that lead to different domains get different rows, as İpek and ipek, IŞIK and ışık, and
-  STRASSE and straße do. ΟΔΟΣ and οδος share a row, which is shown as οδοσ.
-- The company's own name has no fee, and no owner to choose. Its listeners always reach the
-  site. If it was mistyped, start again.
-- Rows stay in the order that they were first heard, so that your thumb can learn them.
-- Undo takes back only strokes. Correcting or removing a row, and Tick only these, can't be taken back.
-- Correcting a row moves its strokes, but not its price or marks, which were about another name.
-- A name with no fee isn't treated as free. The bill mentions it, and a budget leaves it out. So
-  Tick only these unticks it, which can lower the share.
-- Names with the same fee can tie for a budget, and then just one of the best choices is suggested.
-- A price or a budget goes from 0 to 1,000,000, in the currency that was chosen when the survey
-  began. Anything else gets "Enter an amount from 0 to 1,000,000, such as 12 or 9.50." A price gets
-  that on its slip, at Save. A budget gets it in the foot, at Enter or as you leave the field.
-- The separators in an amount follow the browser's language, though that message doesn't. So `1,200`
-  is accepted in English, and refused in German, where you'd type `1200` or `1200,00`.
-- There's one survey at a time. Starting another asks first, unless it replaces the sample or a
-  blank form. The sample is cleared unasked even if you've changed it.
-- On a screen under 360 pixels wide, or one that's as tight for its larger text, the field for a new
-  spelling goes above its buttons. At the tightest, a slip scrolls sideways to show its last owner.
-- A reload drops the budget, and text that wasn't added or saved.
-- Tabs share the survey, and each start makes a different one, whatever its name and currency. A
-  slip for a survey that another tab has replaced closes. If its tab hasn't yet heard, any change is
-  refused with "That wasn’t recorded, since another tab has started a new survey."
-- After an update, reload any tab that's still open. An older page doesn't tell two starts apart if
-  their name and currency match, and its first save looks like a new survey to this one. The page
-  from before the price list drops the list when it saves, and can't read a name of ours.
+- A listener reaches the site by spelling the site, a name of ours or a ticked name, and never by
+  spelling someone else's. The share before the foot's arrow is the one with nothing ticked.
+- Those who spelled a name of ours aren't "right" or "caught". The foot's bar and legend have a part
+  for them while any name is ours, even one with no strokes.
+- A share is 0% only for nobody and 100% only for everybody. Otherwise it's the nearest percent from
+  1 to 99.
+- The bill adds up the ticked names' fees, and says how many are unpriced.
+- Part B has each misspelling that has a stroke and no owner. The lowest fee per listener comes
+  first, a tie goes to the name with more listeners, and unpriced names come last, with a total
+  of "?".
+- Part C suggests the names that catch the most listeners within the budget, for the least money. If
+  choices tie, it suggests just one. It leaves out unpriced names, and says how many. So Tick only
+  these unticks them, which can lower the share.
+
+### Saving and tabs
+
+- There's one survey at a time. Starting another asks first, unless it replaces the sample, even one
+  that you've changed, or a form with no strokes, misspellings or list prices.
+- A reload drops the budget, and any text that wasn't added or saved.
+- Tabs share the survey, and each start makes a different one, whatever its name and currency. If
+  another tab replaces the survey, its slips close, and a change that was meant for it is refused
+  with a message. After an update, reload any tab that's still open.
 - If a save fails, the foot says so until one works, and the browser asks before you leave. If
-  another tab saves meanwhile, this one's work stays unsaved even once there's room.
-- The page looks nothing up. Prices and owners are what you enter.
+  another tab saves meanwhile, this tab's work stays unsaved even once there's room. If storage is
+  blocked, you can tally without saving.
+- A damaged survey, such as one with a listener in no row or the name `WWW.Acme.com`, is reported as
+  unreadable. Nothing is then recorded until you agree to clear it.
+- After a crash, the latest save takes a moment to come back, so the page shows just its title until
+  storage has answered. After 3 seconds the form opens anyway, and the foot says that your work
+  isn't saved. A late answer saves that work, unless it brings a later save. The page then shows the
+  later save, and says that your work wasn't recorded.
+
+### Small screens
+
+On a screen under 360 pixels wide, or one that's as tight for its larger text, the field for a new
+spelling goes above its buttons. At the tightest, a slip scrolls sideways to show its last owner.
+
+## What's proved, and what's only tested
+
+`stet prove` proves the claims, for every input. They're about the functions that change a survey
+and work out its figures, and they don't rule out a tap that ends in an error. It's only tested that
+each control calls the right function, and that the page draws, words and saves the answer.
+
+- **Listeners and rows.** It's proved that the rows' counts add up to the listeners, that a
+  correction or a removal loses nobody, and that no change reorders the rows. Only a new spelling or
+  a correction starts a row, with nothing entered on it, and only a corrected or empty row goes.
+- **Spellings.** It's proved that capitals from A to Z and a leading `www.` never change how a
+  spelling is read, that no two rows differ only in those, and that a row's name finds it. An
+  accepted spelling in a to z, digits and hyphens reads as exactly itself and the usual ending, so
+  no two share a row. That assumes that Stet's unicode library leaves those characters alone. The
+  assumption, the usual ending, all other characters and a www before a space are only tested.
+- **Refused names.** It's proved that every new row and site passes the page's checks for shape and
+  for xn--, apart from an older site's ending, and that only starting over changes the site. A name
+  gets its stroke if it has a row or passes both, and otherwise changes nothing. Typing a whole xn--
+  name that has no row is refused. It's only tested that those checks are the rules above, which
+  names are well formed, and that other ways to type xn--, as in a pasted address, are refused.
+- **Undo.** Which stroke and row it takes is proved, and that it leaves the rest alone. So is that
+  adding a new spelling and undoing it gives the same survey. Its note is only tested.
+- **Fees and owners.** The rule for a fee is proved, and that the bill and Parts B and C use it. So
+  are the rules for a name that has an owner, and which lines the price list has. It's proved that
+  setting a list price changes nothing else, and that only starting over otherwise changes one. The
+  alphabetical order and the reading of amounts are only tested.
+- **The figures.** The rules above are proved for who reaches the site, the rounding, the bill, Part
+  B's ranking and Part C's choice. It's also proved that a fee per listener is right to the cent,
+  and that the foot agrees with either part once just those names are ticked. Ticking everything
+  reaches what Part B calls "the most you can reach", and no ticks reach more. Turning that into a
+  percentage, Part C's count of unpriced names, and its "That's what's ticked" are only tested.
+- **Starting again.** It's proved that no control passes a survey on for clearing without a yes
+  about it, which relies on Stet's experimental model of a page. It's also proved that a start
+  clears only that very survey, a blank form or the sample, and changes what the page tells surveys
+  apart by. The step that joins those two, which reads the newest save, is only tested.
+- **Saving and tabs.** These are only tested, including that older surveys open whole, that a
+  change goes only to the survey that it was meant for, and that an early tap loses nobody.
+
+Four rules are checked on every call: that a typed name comes out tidy, that a new site can be
+registered, that a start's id differs from the last, and that a saved survey is sound. It's only
+tested that the first never refuses a good name.
+
+`stet test` takes eight random walks of 80 moves, and compares the page with a plain model after
+each move. Other tests cover several tabs, full storage, the keyboard, 1,000 listeners, and amounts
+in English and German. The print layout, the dark colors, Part B's gauges, and that Print asks the
+browser to print were checked only by hand.
+
+`stet test --scripts` adds the scripts in test/, which kill Chromium, hold back or block its
+storage, freeze a tab and enlarge the text. Run them after any change of toolchain. The wait after a
+crash relies on Stet answering a read only once it has put back what the crash took, and its guides
+don't promise that.
 
 ## The code
 
-It's all in site/src, with each file's tests and styles beside it.
+`stet release` writes the site to site/dist. The code is in site/src, with its tests and styles.
 
-| | |
+| Kind | Files |
 |-|-|
-| Rules | domain, survey, sheet, endings, reach, ranking, budget, proofreading |
-| Proofs alone | agreement, and the lemmas in site/src/proofs |
+| Rules | domain, admission, survey, sheet, endings, reach, ranking, budget, proofreading |
+| Proofs alone | agreement, and the lemmas in proofs/ |
 | Words | wording, summary, currency |
-| State | saved, sample |
-| Views | app, rows, strokes, spelling, price_list, totals, entry, menu, verdict, planner, name_field |
+| State | safekeeping (storage and its guards), saved (what views read and change), hand, sample |
+| Views | app, rows, margin, strokes, spelling, price_list, totals, entry, note, menu, verdict, planner, name_field |
 | Dialogs | slip, price_form, details, respell, new_survey |
+| Tests' helpers | person (steps), stored (saved surveys), controls, helpers, model |
 
-It uses Stet's look, icons, dialog, menus and toasts, and extra/data_table for Part B. These parts
-might have fitted, and were left out:
+The page uses Stet's look, icons, dialog, menus and toasts, and extra/data_table for Part B. It
+leaves out these parts, which might have fitted:
 
-- **extra/data_table, for the tally itself and the price list.** Each is a list of thumb-sized
-  buttons, which must never be sorted by a tap or split into pages, and whose cells swap sides for a
-  left hand.
+- **extra/data_table** isn't used for the tally or the price list. They're thumb-sized buttons that
+  must never be sorted or split into pages, and their cells swap sides for a left hand.
 - **extra/undo** restores whole earlier versions, so it would take back prices and ticks too.
 - **widgets/combobox** would suggest spellings, which invites recording a near miss as a known one.
-- **extra/diff_view** marks lines and words, and a misspelling needs letters. The `diff` library
-  finds those.
-- **widgets/tabs** would hide the ranking from the ticks. The form is one sheet that scrolls.
+- **extra/diff_view** marks lines and words, but a misspelling needs letters, which `diff` finds.
+- **widgets/tabs** would hide the ranking from the ticks.

@@ -4,7 +4,11 @@ import ./person
 with test_tabs
 
 test "README.md's example goes from a blank form to a decision" {
-  tab = person.survey_of_acme(["acme", "akme", "acmy", "acme.co"])
+  tab = open_tab("/")
+  tab.click("Start your own")
+  tab.type("Your domain, spelled correctly", "acme.com")
+  tab.click("Start")
+  for spelling in ["acme", "akme", "acmy", "acme.co"] { person.enter(tab, spelling) }
   for _ in 0..4 { tab.click("Add a stroke to acme.com") }
   for _ in 0..2 { tab.click("Add a stroke to akme.com") }
   expect person.totals(tab)[..2] == ["5 of 10 listeners", "50%"]
