@@ -2,11 +2,11 @@
 import ./currency { Currency }
 import ./survey { Price, Variant }
 
-table Kind | class: Literal {
-  blank | "blank"
-  price | "price typed"
+table Kind  | class: Literal {
+  blank     | "blank"
+  price     | "price typed"
   from_list | "price typed"
-  stamp | "stamp"
+  stamp     | "stamp"
 }
 
 pub type Cell { pub readonly text: Text, kind: Kind }
